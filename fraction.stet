@@ -1,0 +1,131 @@
+// Exact fractions of any size. Only `floor`, `to_fixed` and `to_percent` round.
+
+pub module
+
+import big { Integer }
+
+// It's kept in lowest terms, so `==` compares values.
+pub type Fraction { pub readonly numerator: Integer, pub readonly denominator: Integer }
+
+Fraction is Equal
+
+// Lets a parameter take either an Int or a Fraction.
+pub trait Amount { to_fraction(self) -> Fraction uses nothing }
+
+pub Int is Amount {
+  fn to_fraction(self) -> Fraction { whole(self) }
+}
+
+pub Fraction is Amount {
+  fn to_fraction(self) -> Fraction { self }
+}
+
+pub fn whole(number: Int) -> Fraction { Fraction.from_integer(Integer.from_int(number)) }
+
+pub fn ratio(numerator: Int, denominator: Int) -> Fraction {
+  require denominator != 0
+
+  whole(numerator).div(whole(denominator))
+}
+
+// `percent(40)` is 2/5.
+pub fn percent(amount: any Amount) -> Fraction { amount.to_fraction().div(whole(100)) }
+
+pub fn Fraction.from_integer(take number: Integer) -> Fraction {
+  Fraction { numerator: number, denominator: Integer.from_int(1) }
+}
+
+pub fn Fraction.add(self, other: Fraction) -> Fraction {
+  numerator = @numerator.mul(other.denominator).add(other.numerator.mul(@denominator))
+  reduced(numerator, @denominator.mul(other.denominator))
+}
+
+pub fn Fraction.sub(self, other: Fraction) -> Fraction {
+  @add(Fraction { numerator: other.numerator.neg(), denominator: other.denominator })
+}
+
+pub fn Fraction.mul(self, other: Fraction) -> Fraction {
+  reduced(@numerator.mul(other.numerator), @denominator.mul(other.denominator))
+}
+
+pub fn Fraction.div(self, divisor: Fraction) -> Fraction {
+  require divisor.sign() != 0
+
+  numerator = @numerator.mul(divisor.denominator).mul_int(divisor.sign())
+  reduced(numerator, @denominator.mul(divisor.numerator.abs()))
+}
+
+// Returns -1, 0 or 1.
+pub fn Fraction.sign(self) -> Int { @numerator.sign() }
+
+pub fn Fraction.is_below(self, other: Fraction) -> Bool {
+  @numerator.mul(other.denominator).compare(other.numerator.mul(@denominator)) < 0
+}
+
+// Returns the greatest whole number that isn't above this one.
+pub fn Fraction.floor(self) -> Integer { @rounded(:floor) }
+
+fn Fraction.rounded(self, rounding: Round) -> Integer {
+  @numerator.div_rounded(@denominator, rounding) else panic("a denominator is never 0")
+}
+
+fn reduced(numerator: Integer, denominator: Integer) -> Fraction {
+  common = numerator.magnitude.gcd(denominator.magnitude).to_integer()
+  Fraction {
+    numerator: without_factor(numerator, common),
+    denominator: without_factor(denominator, common),
+  }
+}
+
+fn without_factor(number: Integer, factor: Integer) -> Integer {
+  division = number.div_rem_truncated(factor) else panic("a common factor is never 0")
+  if not division.remainder.is_zero() { panic("a common factor leaves no remainder") }
+  division.quotient
+}
+
+// Shows the number with this many decimal places, as in "7.50".
+pub fn Fraction.to_fixed(self, places: Size, rounding: Round = :half_up) -> Text {
+  units = @mul(power_of_ten(places)).rounded(rounding)
+  sign = if units.negative { "-" } else { "" }
+  digits = units.magnitude.decimal().pad_start(places + 1, '0')
+  point = digits.size - places
+  if places == 0 { "{sign}{digits}" } else { "{sign}{digits[..point]}.{digits[point..]}" }
+}
+
+// Shows 2/3 as "66.7%". With `:floor`, a near miss never looks as if it reached its target.
+pub fn Fraction.to_percent(self, places: Size = 1, rounding: Round = :half_up) -> Text {
+  "{@mul(whole(100)).to_fixed(places, rounding)}%"
+}
+
+// Reads "7", "-7.5", ".5" or "15/2" exactly. Returns none for anything else.
+pub fn Fraction.parse(text: Str) -> Fraction? {
+  unsigned = text.strip_prefix("-") else return parse_unsigned(text)
+  whole(0).sub(try parse_unsigned(unsigned))
+}
+
+fn parse_unsigned(text: Str) -> Fraction? {
+  if text.cut('/') is (above, some(below)) {
+    denominator = try parse_digits(below)
+    if denominator.sign() == 0 { return none }
+    return (try parse_digits(above)).div(denominator)
+  }
+
+  (units, some(decimals)) = text.cut('.') else return parse_digits(text)
+  (try parse_digits(units + decimals)).div(power_of_ten(decimals.size))
+}
+
+fn parse_digits(digits: Str) -> Fraction? {
+  number = try big.Nat.parse_decimal(digits, max_digits: digits.size)
+  Fraction.from_integer(number.to_integer())
+}
+
+fn power_of_ten(exponent: Size) -> Fraction {
+  Fraction.from_integer(Integer.from_int(10).pow(exponent))
+}
+
+// It prints exactly, as "7" or "15/2", which `parse` reads back.
+pub Fraction is Shown {
+  fn text(self) -> Text {
+    if @denominator.to_int() == 1 { "{@numerator}" } else { "{@numerator}/{@denominator}" }
+  }
+}

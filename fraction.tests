@@ -1,0 +1,47 @@
+type Divisor = i16 where it != 0
+
+test "arithmetic follows the school rules" (a: i16, b: Divisor, c: i16, d: Divisor) {
+  left = ratio(a, b)
+  right = ratio(c, d)
+  expect left.add(right) == ratio(Int(a) * d + Int(c) * b, Int(b) * d)
+  expect left.sub(right) == ratio(Int(a) * d - Int(c) * b, Int(b) * d)
+  expect left.mul(right) == ratio(Int(a) * c, Int(b) * d)
+  expect left.is_below(right) == (F64(a) / F64(b) < F64(c) / F64(d))
+  expect left.floor().to_int() == Int(a).floor_div(b)
+  if c != 0 { expect left.div(right).mul(right) == left }
+}
+
+test "a fraction is in lowest terms, with its sign on top" (a: i16, b: Divisor) {
+  common = Int(a).gcd(b) * Int(b).sign()
+  expect ratio(a, b).numerator.to_int() == a / common
+  expect ratio(a, b).denominator.to_int() == b / common
+}
+
+test "numbers beyond an Int stay exact" {
+  tiny = ratio(1, Int.max_value()).mul(ratio(1, Int.min_value()))
+  expect whole(1).add(tiny).is_below(whole(1))
+  expect whole(1).add(tiny).sub(whole(1)) == tiny
+}
+
+test "display rounds as it's told to" {
+  expect ratio(2, 3).to_percent() == "66.7%"
+  expect ratio(89_999, 100_000).to_percent(2) == "90.00%"
+  expect ratio(89_999, 100_000).to_percent(2, :floor) == "89.99%"
+  expect ratio(5, 2).to_fixed(0) == "3" and ratio(5, 2).to_fixed(0, :half_even) == "2"
+  expect ratio(-1, 200).to_fixed(3) == "-0.005" and ratio(-1, 200).to_fixed(1) == "0.0"
+}
+
+test "what's printed reads back" (a: Int, b: Divisor) {
+  expect Fraction.parse("{ratio(a, b)}") == ratio(a, b)
+}
+
+test "decimals are read exactly" {
+  expect Fraction.parse("0.1") == ratio(1, 10)
+  expect Fraction.parse("-7.50") == ratio(-15, 2)
+  expect Fraction.parse(".5") == percent(50)
+}
+
+test "other text is refused" {
+  text = each("", ".", "-", "--1", "1/0", "1/", "/2", "1/-2", "1.2.3", "1.5/2", " 1", "1e3", "½")
+  expect Fraction.parse(text) is none
+}
