@@ -1,0 +1,60 @@
+// The description of a scorecard, as a tree of categories and items.
+
+part of scorecard
+
+// An item or a category.
+pub type Node { name: Text, weight: Fraction, minimum: Fraction?, kind: Kind }
+
+type Kind = item(Scale) | category(Category)
+type Scale { out_of: Fraction, most_points: Fraction }
+type Category { children: List<Node>, drop_lowest: Int, cap: Fraction? }
+
+// Describes something that gets a mark. Its score is its points divided by `out_of`, and it can
+// earn up to `bonus` points beyond that. A weight is relative to those of the node's siblings.
+// A minimum is a score, such as `percent(40)`, and not a number of points.
+pub fn item(
+  name: Str,
+  out_of: any Amount,
+  weight: any Amount = 1,
+  bonus: any Amount = 0,
+  minimum: Fraction? = none,
+) -> Node fails Problem {
+  points = out_of.to_fraction()
+  extra_points = bonus.to_fraction()
+  if points.sign() <= 0 { fail Problem { name, reason: :out_of_not_positive } }
+  if extra_points.sign() < 0 { fail Problem { name, reason: :negative_bonus } }
+
+  scale = Scale { out_of: points, most_points: points.add(extra_points) }
+  checked_node(name, weight.to_fraction(), minimum, :item(scale))
+}
+
+// Describes a group whose score is the weighted mean of its children's. It first drops its
+// `drop_lowest` worst children, though it always keeps one, and then holds the mean to `cap`.
+pub fn category(
+  name: Str,
+  take children: List<Node>,
+  weight: any Amount = 1,
+  drop_lowest: Int = 0,
+  cap: Fraction? = none,
+  minimum: Fraction? = none,
+) -> Node fails Problem {
+  if drop_lowest < 0 { fail Problem { name, reason: :negative_drop_count } }
+  if cap is some(limit) and limit.sign() < 0 { fail Problem { name, reason: :negative_cap } }
+
+  // With unequal weights, a better score could bring a heavy child back in and lower the mean.
+  if drop_lowest > 0 and children.any(child => child.weight != children[0].weight) {
+    fail Problem { name, reason: :unequal_weights }
+  }
+
+  group = Category { children, drop_lowest, cap }
+  checked_node(name, weight.to_fraction(), minimum, :category(group))
+}
+
+fn checked_node(name: Str, take weight: Fraction, minimum: Fraction?, take kind: Kind) -> Node {
+  if weight.sign() < 0 { fail Problem { name, reason: :negative_weight } }
+  if minimum is some(least) and least.sign() < 0 {
+    fail Problem { name, reason: :negative_minimum }
+  }
+
+  Node { name, weight, minimum, kind }
+}

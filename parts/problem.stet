@@ -1,0 +1,18 @@
+part of scorecard
+
+// Why a call was refused, and the name of the item or category that it was about.
+pub data Problem { name: Text, reason: Reason }
+
+pub table Reason      | wording: Str {
+  out_of_not_positive | "has to be out of more than 0 points"
+  negative_bonus      | "has a negative bonus"
+  negative_weight     | "has a negative weight"
+  negative_minimum    | "has a negative minimum"
+  negative_cap        | "has a negative cap"
+  negative_drop_count | "drops a negative number of children"
+  unequal_weights     | "drops its lowest children, so they need equal weights"
+}
+
+pub Problem is Shown {
+  fn text(self) -> Text { "\"{@name}\" {@reason.wording}" }
+}
