@@ -1,0 +1,55 @@
+// Chooses which of a category's children count, and takes their weighted mean.
+
+import ./fraction { Fraction, whole }
+
+// A child, as its category sees it.
+pub data Part { weight: Fraction, score: Fraction? }
+
+// A part that doesn't count takes no weight, and uses up no drop.
+pub fn Part.counts(self) -> Bool { @score is not none and @weight.sign() > 0 }
+
+// The parts that are kept, with the totals of their weights and of their weighted scores.
+pub data Selection { is_kept: List<Bool>, weight: Fraction, weighted_score: Fraction }
+
+// Returns none if no part is kept.
+pub fn Selection.mean(self) -> Fraction? {
+  if @weight.sign() > 0 { @weighted_score.div(@weight) } else { none }
+}
+
+// A part that counts, and its position among all the parts.
+data Candidate { index: Size, weight: Fraction, score: Fraction }
+
+fn Selection.keep(edit self, candidate: Candidate) {
+  @is_kept[candidate.index] = true
+  @weight = @weight.add(candidate.weight)
+  @weighted_score = @weighted_score.add(candidate.weight.mul(candidate.score))
+}
+
+// Drops the lowest parts, but never the last one.
+pub fn select(parts: [Part], drop_lowest: Int) -> Selection {
+  ranked = best_first(parts)
+  var selection = Selection {
+    is_kept: List.filled(parts.size, false),
+    weight: whole(0),
+    weighted_score: whole(0),
+  }
+
+  for candidate in ranked.first_items(max(ranked.size - drop_lowest, 1)) {
+    selection.keep(candidate)
+  }
+
+  selection
+}
+
+// Parts that tie stay in order, so the later one is dropped first.
+fn best_first(parts: [Part]) -> List<Candidate> {
+  var candidates = List<Candidate>()
+  for index, part in parts {
+    if part.counts() and part.score is some(score) {
+      candidates.push(Candidate { index, weight: part.weight, score })
+    }
+  }
+
+  candidates.sort_with((a, b) => b.score.is_below(a.score))
+  candidates
+}

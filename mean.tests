@@ -1,0 +1,26 @@
+import ./fraction { percent }
+
+fn scored(score: Int, weight: Int = 1) -> Part {
+  Part { weight: whole(weight), score: percent(score) }
+}
+
+test "scores count in proportion to their weights" {
+  expect select([scored(100, weight: 3), scored(20)], 0).mean() == percent(80)
+}
+
+test "the lowest parts are dropped, and the later one of a tie" {
+  selection = select([scored(50), scored(10), scored(90), scored(50)], 2)
+  expect selection.is_kept == [true, false, true, false]
+  expect selection.mean() == percent(70)
+}
+
+test "the last part is never dropped" {
+  expect select([scored(30), scored(60)], each(1, 2, Int.max_value())).mean() == percent(60)
+}
+
+test "a part with no score or no weight doesn't use up a drop" {
+  absent = Part { weight: whole(1), score: none }
+  expect select([absent, scored(30), scored(60)], 1).mean() == percent(60)
+  expect select([absent, scored(30, weight: 0)], 0).mean() is none
+  expect select([], 1).mean() is none
+}
