@@ -11,6 +11,10 @@ pub fn Part.counts(self) -> Bool { @score is not none and @weight.sign() > 0 }
 // The parts that are kept, with the totals of their weights and of their weighted scores.
 pub data Selection { is_kept: List<Bool>, weight: Fraction, weighted_score: Fraction }
 
+pub fn Selection.none_of(part_count: Size) -> Selection {
+  Selection { is_kept: List.filled(part_count, false), weight: whole(0), weighted_score: whole(0) }
+}
+
 // Returns none if no part is kept.
 pub fn Selection.mean(self) -> Fraction? {
   if @weight.sign() > 0 { @weighted_score.div(@weight) } else { none }
@@ -28,12 +32,7 @@ fn Selection.keep(edit self, candidate: Candidate) {
 // Drops the lowest parts, but never the last one.
 pub fn select(parts: [Part], drop_lowest: Int) -> Selection {
   ranked = best_first(parts)
-  var selection = Selection {
-    is_kept: List.filled(parts.size, false),
-    weight: whole(0),
-    weighted_score: whole(0),
-  }
-
+  var selection = Selection.none_of(parts.size)
   for candidate in ranked.first_items(max(ranked.size - drop_lowest, 1)) {
     selection.keep(candidate)
   }

@@ -1,7 +1,52 @@
 // Rolls scores up a tree of weights, caps and drop-the-lowest rules, in exact fractions.
+//
+// Describe the tree with `category` and `item`, give it to `Scorecard.new`, and mark its items.
 
 pub module
 
-part parts/outline, parts/problem
+part parts/outline, parts/problem, parts/marks, parts/rollup, parts/results
 
-import ./fraction { Amount, Fraction }
+import ./fraction { Amount, Fraction, whole }
+import ./mean { Part, Selection }
+
+pub type Scorecard { root: Node, entries: Entries }
+
+// Every item starts out pending. Items and categories are found by name, so no two may share one.
+pub fn Scorecard.new(take root: Node) -> Scorecard fails Problem {
+  var names = Set<Text>(), entries = Entries()
+  register(root, edit names, edit entries)
+  Scorecard { root, entries }
+}
+
+fn register(node: Node, edit names: Set<Text>, edit entries: Entries) fails Problem {
+  if names.has(node.name) { fail Problem { name: node.name, reason: :duplicate_name } }
+  names.add(node.name)
+
+  match node.kind {
+    :item(scale) => entries[node.name] = Entry { scale, mark: :pending }
+    :category(group) => for child in group.children { register(child, edit names, edit entries) }
+  }
+}
+
+// Replaces an item's mark. Points have to be from 0 to the item's `out_of` plus its `bonus`.
+pub fn Scorecard.mark(edit self, name: Str, take mark: Mark) fails Problem {
+  entry = @entries.get(name) else fail Problem { name, reason: :unknown_item }
+  if not entry.scale.allows(mark) { fail Problem { name, reason: :points_out_of_range } }
+  @entries[name] = Entry { scale: entry.scale, mark }
+}
+
+// Short for `mark(name, :scored(points))`.
+pub fn Scorecard.score(edit self, name: Str, points: any Amount) fails Problem {
+  @mark(name, :scored(points.to_fraction()))
+}
+
+// Short for `mark(name, :excused)`.
+pub fn Scorecard.excuse(edit self, name: Str) fails Problem { @mark(name, :excused) }
+
+// Returns none if there's no such item.
+pub fn Scorecard.mark_of(self, name: Str) -> Mark? { @entries.get(name)?.mark }
+
+// Scores every category and item, with the pending items treated as `pending` says.
+pub fn Scorecard.results(self, pending: Assumption) -> Results {
+  results_of(@root, roll_up(@root, @entries, pending))
+}

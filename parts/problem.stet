@@ -11,6 +11,9 @@ pub table Reason      | wording: Str {
   negative_cap        | "has a negative cap"
   negative_drop_count | "drops a negative number of children"
   unequal_weights     | "drops its lowest children, so they need equal weights"
+  duplicate_name      | "is the name of more than one item or category"
+  unknown_item        | "isn't an item of this scorecard"
+  points_out_of_range | "can't earn that number of points"
 }
 
 pub Problem is Shown {

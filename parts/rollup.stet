@@ -1,0 +1,32 @@
+// Works out the scores, from the items up to the root.
+
+part of scorecard
+
+// A node's score, and how it came about. It has the same shape as the node.
+type Rollup { part: Part, is_capped: Bool, selection: Selection, children: List<Rollup> }
+
+fn roll_up(node: Node, entries: Entries, pending: Assumption) -> Rollup {
+  match node.kind {
+    :item(_) => {
+      entry = entries.get(node.name) else panic("every item is given an entry")
+      item_rollup(node, entry, pending)
+    }
+    :category(group) => {
+      children = group.children.map(child => roll_up(child, entries, pending))
+      category_rollup(node, group, children)
+    }
+  }
+}
+
+fn item_rollup(node: Node, entry: Entry, pending: Assumption) -> Rollup {
+  part = Part { weight: node.weight, score: entry.score(pending) }
+  Rollup { part, is_capped: false, selection: Selection.none_of(0), children: [] }
+}
+
+fn category_rollup(node: Node, group: Category, take children: List<Rollup>) -> Rollup {
+  selection = mean.select(children.map(child => child.part), group.drop_lowest)
+  uncapped = selection.mean()
+  is_capped = uncapped is some(score) and group.cap is some(cap) and cap.is_below(score)
+  part = Part { weight: node.weight, score: if is_capped { group.cap } else { uncapped } }
+  Rollup { part, is_capped, selection, children }
+}
