@@ -15,6 +15,9 @@ pub data Line {
   is_item: Bool,
   // It's none for an item that's excused or left out, and for a category where nothing counts.
   score: Fraction?,
+  // Its share of the final score after excusals and drops, leaving caps aside. The items' shares
+  // add up to 1, unless there's no final score.
+  effective_weight: Fraction,
   // Whether its own category dropped it as one of the lowest.
   is_dropped: Bool,
   // Whether its cap lowered its score.
@@ -22,11 +25,12 @@ pub data Line {
 }
 
 // What a node's line takes from the categories above it.
-type Place { depth: Int, is_dropped: Bool }
+type Place { depth: Int, effective_weight: Fraction, is_dropped: Bool }
 
 fn results_of(root: Node, rollup: Rollup) -> Results {
   var lines = Map<Text, Line>()
-  add_lines(root, rollup, Place { depth: 0, is_dropped: false }, edit lines)
+  effective_weight = whole(if rollup.part.score is none { 0 } else { 1 })
+  add_lines(root, rollup, Place { depth: 0, effective_weight, is_dropped: false }, edit lines)
   Results { score: rollup.part.score, lines }
 }
 
@@ -35,6 +39,7 @@ fn add_lines(node: Node, rollup: Rollup, place: Place, edit lines: Map<Text, Lin
     depth: place.depth,
     is_item: node.kind is :item(_),
     score: rollup.part.score,
+    effective_weight: place.effective_weight,
     is_dropped: place.is_dropped,
     is_capped: rollup.is_capped,
   }
@@ -42,7 +47,13 @@ fn add_lines(node: Node, rollup: Rollup, place: Place, edit lines: Map<Text, Lin
   :category(group) = node.kind else return
   for index, child in rollup.children {
     is_kept = rollup.selection.is_kept[index]
-    child_place = Place { depth: place.depth + 1, is_dropped: child.part.counts() and not is_kept }
+    share = if is_kept { child.part.weight.div(rollup.selection.weight) } else { whole(0) }
+    child_place = Place {
+      depth: place.depth + 1,
+      effective_weight: place.effective_weight.mul(share),
+      is_dropped: child.part.counts() and not is_kept,
+    }
+
     add_lines(group.children[index], child, child_place, edit lines)
   }
 }

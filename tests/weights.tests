@@ -1,0 +1,39 @@
+import scorecard { Assumption, Scorecard, category, item }
+import scorecard/fraction { percent }
+
+fn supplier() -> Scorecard {
+  sites = ["North", "South"].map(site => category(site, [
+    item("{site} delivery", out_of: 5, weight: 2),
+    item("{site} quality", out_of: 5),
+  ]))
+
+  Scorecard(category("Supplier", [
+    category("Sites", sites, weight: 3, drop_lowest: 1, cap: percent(90)),
+    item("Price", out_of: 5),
+    item("Survey", out_of: 5, weight: 0),
+  ]))
+}
+
+fn item_weights(card: Scorecard, pending: Assumption) -> Text {
+  items = card.results(pending).lines.values().filter(line => line.is_item)
+  items.map(line => "{line.effective_weight}").join(" ")
+}
+
+test "everything in a dropped category loses its weight, and a cap changes none" {
+  var card = supplier()
+  card.score("North quality", 1)
+  expect item_weights(card, :maximum) == "0 0 1/2 1/4 1/4 0"
+  expect item_weights(card, :zero) == "1/2 1/4 0 0 1/4 0"
+  expect item_weights(card, :left_out) == "0 1 0 0 0 0"
+}
+
+test "an excused item's weight goes to its siblings" {
+  var card = supplier()
+  card.excuse("North delivery")
+  expect item_weights(card, :maximum) == "0 3/4 0 0 1/4 0"
+}
+
+test "nothing has weight while nothing counts" {
+  lines = supplier().results(pending: :left_out).lines
+  expect lines.all((_, line) => line.effective_weight.sign() == 0 and not line.is_dropped)
+}
