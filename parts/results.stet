@@ -5,8 +5,20 @@ part of scorecard
 pub data Results {
   // The final score, where 1 is 100%. It's none if no item counts.
   score: Fraction?,
+  // The names of the categories and items that are below their minimums, even if they're dropped.
+  missed_minimums: List<Text>,
   // Every category and item by name, in the order that they were described.
   lines: Map<Text, Line>,
+}
+
+// Whether the final score is at least `target`, and every minimum is met. A missed minimum doesn't
+// lower the score, so use this to decide a pass or a grade.
+pub fn Results.reaches(self, target: Fraction) -> Bool {
+  is_success(@score, @missed_minimums, target)
+}
+
+fn is_success(final_score: Fraction?, missed: [Text], target: Fraction) -> Bool {
+  missed.is_empty() and final_score is some(score) and not score.is_below(target)
 }
 
 pub data Line {
@@ -31,7 +43,7 @@ fn results_of(root: Node, rollup: Rollup) -> Results {
   var lines = Map<Text, Line>()
   effective_weight = whole(if rollup.part.score is none { 0 } else { 1 })
   add_lines(root, rollup, Place { depth: 0, effective_weight, is_dropped: false }, edit lines)
-  Results { score: rollup.part.score, lines }
+  Results { score: rollup.part.score, missed_minimums: missed_minimums(root, rollup), lines }
 }
 
 fn add_lines(node: Node, rollup: Rollup, place: Place, edit lines: Map<Text, Line>) {

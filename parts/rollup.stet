@@ -30,3 +30,21 @@ fn category_rollup(node: Node, group: Category, take children: List<Rollup>) -> 
   part = Part { weight: node.weight, score: if is_capped { group.cap } else { uncapped } }
   Rollup { part, is_capped, selection, children }
 }
+
+// Dropping a node doesn't waive its minimum. If it did, a better score could bring the node back
+// in and turn a pass into a failure.
+fn missed_minimums(node: Node, rollup: Rollup) -> List<Text> {
+  var names = List<Text>()
+  if misses_minimum(node, rollup.part) { names.push(node.name) }
+  :category(group) = node.kind else return names
+
+  for index, child in group.children {
+    names.append(missed_minimums(child, rollup.children[index]))
+  }
+
+  names
+}
+
+fn misses_minimum(node: Node, part: Part) -> Bool {
+  node.minimum is some(minimum) and part.score is some(score) and score.is_below(minimum)
+}

@@ -1,0 +1,49 @@
+import scorecard { Scorecard, category, item }
+import scorecard/fraction { percent, ratio }
+
+fn inspection() -> Scorecard {
+  rooms = [item("Kitchen", out_of: 10, minimum: percent(50)), item("Hall", out_of: 10)]
+  Scorecard(category("Inspection", [
+    category(
+      "Safety",
+      [item("Exits", out_of: 10), item("Alarms", out_of: 10)],
+      minimum: percent(80),
+    ),
+    category("Rooms", rooms, drop_lowest: 1),
+    item("License", out_of: 1, weight: 0, minimum: percent(100)),
+  ]))
+}
+
+test "a minimum can be met exactly" {
+  var card = inspection()
+  card.score("Exits", 6)
+  results = card.results(pending: :maximum)
+  expect results.reaches(percent(90)) and not results.reaches(ratio(90_001, 100_000))
+}
+
+test "a missed minimum leaves the score alone, but no target is reached" {
+  var card = inspection()
+  card.score("Exits", 5)
+  results = card.results(pending: :maximum)
+  expect results.missed_minimums == ["Safety"]
+  expect results.score == ratio(7, 8) and not results.reaches(percent(0))
+}
+
+test "a dropped or weightless item still has to meet its minimum" {
+  var card = inspection()
+  card.score("Kitchen", 4)
+  card.score("License", 0)
+  results = card.results(pending: :maximum)
+  expect results.score == percent(100)
+  expect results.missed_minimums == ["Kitchen", "License"]
+}
+
+test "what's excused has no minimum to meet" {
+  var card = inspection()
+  for name in ["Exits", "Alarms", "Kitchen", "License"] { card.excuse(name) }
+  expect card.results(pending: :zero).reaches(percent(0))
+}
+
+test "no target is reached without a score" {
+  expect not inspection().results(pending: :left_out).reaches(percent(0))
+}
