@@ -1,0 +1,63 @@
+// The rules in NOTES.md, tried on generated scorecards.
+
+import scorecard { Assumption }
+import scorecard/fraction { ratio, whole }
+import ./samples { Group, Recipe, Sample }
+
+test "raising a score lowers nothing, and misses no new minimum" (
+  recipe: Recipe,
+  pending: Assumption,
+) {
+  sample = recipe.sample()
+  before = sample.card().results(pending)
+  for (name, leaf) in sample.leaves() {
+    :scored(points) = leaf.mark else continue
+    if points == whole(leaf.out_of + leaf.bonus) { continue }
+
+    var card = sample.card()
+    card.score(name, points.add(ratio(1, 2)))
+    after = card.results(pending)
+    expect after.missed_minimums.all(missed => before.missed_minimums.has(missed))
+    for other, line in before.lines {
+      earlier = line.score else continue
+      expect after.lines[other].score is some(later) and not later.is_below(earlier)
+    }
+  }
+}
+
+fn without_excused(sample: Sample) -> Sample {
+  :group(group) = sample.shape else return sample
+  listed =
+    group.children.filter(child => not (child.shape is :leaf(leaf) and leaf.mark is :excused))
+  Sample { ..sample, shape: :group(Group { ..group, children: listed.map(without_excused) }) }
+}
+
+test "excused items might never have been listed" (recipe: Recipe, pending: Assumption) {
+  card = recipe.sample().card()
+  shorter = without_excused(recipe.sample()).card()
+  var results = card.results(pending)
+  results.lines.retain((name, _) => card.mark_of(name) != :excused)
+  expect results == shorter.results(pending)
+}
+
+test "effective weights add up to 1, and explain the final score" (
+  recipe: Recipe,
+  pending: Assumption,
+) {
+  results = recipe.sample().card().results(pending)
+  var total_weight = whole(0), total_score = whole(0)
+  for _, line in results.lines {
+    if not line.is_item or line.effective_weight == whole(0) { continue }
+    score = line.score else panic("an item with no score has weight")
+    total_weight = total_weight.add(line.effective_weight)
+    total_score = total_score.add(line.effective_weight.mul(score))
+  }
+
+  expect total_weight == whole(if results.score is none { 0 } else { 1 })
+  final_score = results.score else return
+  if results.lines.any((_, line) => line.is_capped and line.effective_weight != whole(0)) {
+    expect final_score.is_below(total_score)
+  } else {
+    expect final_score == total_score
+  }
+}

@@ -1,0 +1,94 @@
+// Generated scorecards. Their numbers are few and small, so that ties and exact hits are common.
+
+import scorecard { Mark, Node, Scorecard, category, item }
+import scorecard/fraction { Fraction, ratio }
+
+pub type Small = Int where 0 <= it <= 3
+pub type OutOf = Int where 1 <= it <= 7
+pub type Quarters = Int where 0 <= it <= 5
+pub type Drawn = scored(u8) | excused | pending
+
+// An item or a category, as plain data.
+pub data Sample { name: Text, weight: Fraction, minimum: Fraction?, shape: Shape }
+pub type Shape = leaf(Leaf) | group(Group)
+pub data Leaf { out_of: Int, bonus: Int, mark: Mark }
+pub data Group { children: List<Sample>, drop_lowest: Int, cap: Fraction? }
+
+// A step adds an item, or gathers the last few nodes into a category.
+pub type Step = add(NewItem) | gather(NewCategory)
+pub data NewItem { weight: Small, minimum: Quarters?, out_of: OutOf, bonus: Small, mark: Drawn }
+
+pub data NewCategory {
+  weight: Small,
+  minimum: Quarters?,
+  child_count: Quarters,
+  drop_lowest: Small,
+  cap: Quarters?,
+}
+
+pub data Recipe { steps: List<Step>, drop_lowest: Small, has_minimums: Bool } where steps.size <= 14
+
+pub fn Recipe.sample(self) -> Sample {
+  var nodes = List<Sample>()
+  for index, step in @steps {
+    (weight, minimum, shape) = match step {
+      :add(new) => (new.weight, new.minimum, new.shape())
+      :gather(new) => {
+        children = nodes.split_off(max(nodes.size - new.child_count, 0))
+        (new.weight, new.minimum, group_of(children, new.drop_lowest, new.cap))
+      }
+    }
+
+    least = if @has_minimums { quarters(minimum) } else { none }
+    nodes.push(Sample { name: "n{index}", weight: weight_of(weight), minimum: least, shape })
+  }
+
+  shape = group_of(nodes, @drop_lowest, none)
+  Sample { name: "root", weight: weight_of(0), minimum: none, shape }
+}
+
+// Generated numbers lean toward 0, and most weights shouldn't be 0.
+fn weight_of(drawn: Small) -> Fraction { ratio([2, 3, 10, 0][drawn], 2) }
+
+fn quarters(count: Quarters?) -> Fraction? { ratio(try count, 4) }
+
+fn NewItem.shape(self) -> Shape {
+  mark: Mark = match @mark {
+    :scored(halves) => :scored(ratio(Int(halves) % (2 * (@out_of + @bonus) + 1), 2))
+    :excused => :excused
+    :pending => :pending
+  }
+
+  :leaf(Leaf { out_of: @out_of, bonus: @bonus, mark })
+}
+
+fn group_of(nodes: [Sample], drop_lowest: Int, cap: Quarters?) -> Shape {
+  children = nodes.map(node => {
+    Sample { ..node, weight: if drop_lowest > 0 { nodes[0].weight } else { node.weight } }
+  })
+
+  :group(Group { children, drop_lowest, cap: quarters(cap) })
+}
+
+pub fn Sample.leaves(self) -> List<(Text, Leaf)> {
+  match @shape {
+    :leaf(leaf) => [(@name, leaf)]
+    :group(group) => group.children.flat_map(child => child.leaves())
+  }
+}
+
+pub fn Sample.card(self) -> Scorecard {
+  var card = Scorecard(@node())
+  for (name, leaf) in @leaves() { card.mark(name, leaf.mark) }
+  card
+}
+
+fn Sample.node(self) -> Node {
+  match @shape {
+    :leaf(leaf) => item(@name, leaf.out_of, @weight, leaf.bonus, @minimum)
+    :group(group) => {
+      children = group.children.map(child => child.node())
+      category(@name, children, @weight, group.drop_lowest, group.cap, @minimum)
+    }
+  }
+}
