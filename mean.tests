@@ -24,3 +24,15 @@ test "a part with no score or no weight doesn't use up a drop" {
   expect select([absent, scored(30, weight: 0)], 0).mean() is none
   expect select([], 1).mean() is none
 }
+
+fn optional(score: Int) -> Part { Part { ..scored(score), is_optional: true } }
+
+test "an optional part is kept only if it raises the mean" {
+  // The 60 is above the required part, but below the mean once the 100 is in.
+  expect select([scored(40), optional(60), optional(100)], 0).is_kept == [true, false, true]
+}
+
+test "leaving out an optional part saves the drop for another" {
+  expect select([scored(100), scored(50), optional(10)], 1).mean() == percent(100)
+  expect select([scored(50), optional(80), optional(70)], 1).mean() == percent(80)
+}

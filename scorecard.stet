@@ -48,5 +48,17 @@ pub fn Scorecard.mark_of(self, name: Str) -> Mark? { @entries.get(name)?.mark }
 
 // Scores every category and item, with the pending items treated as `pending` says.
 pub fn Scorecard.results(self, pending: Assumption) -> Results {
-  results_of(@root, roll_up(@root, @entries, pending))
+  results_of(@root, roll_up(@root, @entries, Outlook { pending }))
+}
+
+// Returns the worst and best final results that are still possible, or none if no item can count.
+pub fn Scorecard.range(self) -> Range? {
+  worst = roll_up(@root, @entries, at_worst)
+  best = roll_up(@root, @entries, at_best)
+  Range {
+    worst: try worst.part.score,
+    best: try best.part.score,
+    minimums_at_risk: missed_minimums(@root, worst),
+    minimums_lost: missed_minimums(@root, best),
+  }
 }

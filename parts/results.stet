@@ -36,6 +36,17 @@ pub data Line {
   is_capped: Bool,
 }
 
+// What can still happen, as each pending item gets a score or is excused.
+pub data Range {
+  // The lowest and the highest final scores. Each of them can be had.
+  worst: Fraction,
+  best: Fraction,
+  // The minimums that may end up missed, including the lost ones.
+  minimums_at_risk: List<Text>,
+  // The minimums that will be missed whatever happens.
+  minimums_lost: List<Text>,
+}
+
 // What a node's line takes from the categories above it.
 type Place { depth: Int, effective_weight: Fraction, is_dropped: Bool }
 

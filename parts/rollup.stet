@@ -2,32 +2,46 @@
 
 part of scorecard
 
+// How pending items are treated. With `may_excuse`, they're excused wherever that scores higher,
+// as it can when a cap holds them below their siblings, or a bonus lifts the siblings above them.
+type Outlook { pending: Assumption, may_excuse: Bool = false }
+
+const at_worst = Outlook { pending: :zero }
+const at_best = Outlook { pending: :maximum, may_excuse: true }
+
 // A node's score, and how it came about. It has the same shape as the node.
 type Rollup { part: Part, is_capped: Bool, selection: Selection, children: List<Rollup> }
 
-fn roll_up(node: Node, entries: Entries, pending: Assumption) -> Rollup {
+fn roll_up(node: Node, entries: Entries, outlook: Outlook) -> Rollup {
   match node.kind {
     :item(_) => {
       entry = entries.get(node.name) else panic("every item is given an entry")
-      item_rollup(node, entry, pending)
+      item_rollup(node, entry, outlook)
     }
     :category(group) => {
-      children = group.children.map(child => roll_up(child, entries, pending))
+      children = group.children.map(child => roll_up(child, entries, outlook))
       category_rollup(node, group, children)
     }
   }
 }
 
-fn item_rollup(node: Node, entry: Entry, pending: Assumption) -> Rollup {
-  part = Part { weight: node.weight, score: entry.score(pending) }
+fn item_rollup(node: Node, entry: Entry, outlook: Outlook) -> Rollup {
+  is_optional = outlook.may_excuse and entry.mark is :pending
+  part = Part { weight: node.weight, score: entry.score(outlook.pending), is_optional }
   Rollup { part, is_capped: false, selection: Selection.none_of(0), children: [] }
 }
 
 fn category_rollup(node: Node, group: Category, take children: List<Rollup>) -> Rollup {
-  selection = mean.select(children.map(child => child.part), group.drop_lowest)
+  parts = children.map(child => child.part)
+  selection = mean.select(parts, group.drop_lowest)
   uncapped = selection.mean()
   is_capped = uncapped is some(score) and group.cap is some(cap) and cap.is_below(score)
-  part = Part { weight: node.weight, score: if is_capped { group.cap } else { uncapped } }
+  part = Part {
+    weight: node.weight,
+    score: if is_capped { group.cap } else { uncapped },
+    is_optional: not parts.any(child => child.is_required()),
+  }
+
   Rollup { part, is_capped, selection, children }
 }
 
@@ -46,5 +60,6 @@ fn missed_minimums(node: Node, rollup: Rollup) -> List<Text> {
 }
 
 fn misses_minimum(node: Node, part: Part) -> Bool {
+  if part.is_optional { return false }
   node.minimum is some(minimum) and part.score is some(score) and score.is_below(minimum)
 }

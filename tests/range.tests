@@ -1,0 +1,89 @@
+import scorecard { Mark, Range, Scorecard, category, item }
+import scorecard/fraction { percent, ratio, whole }
+import ./samples { Recipe, Sample }
+
+fn range_of(card: Scorecard) -> Range { card.range() else panic("this card has a range") }
+
+test "the range closes as marks come in" {
+  tests = ["A", "B", "C"].map(name => item(name, out_of: 10))
+  var card = Scorecard(category("Tests", tests, drop_lowest: 1))
+  expect (range_of(card).worst, range_of(card).best) == (percent(0), percent(100))
+  card.score("A", 4)
+  card.score("B", 8)
+  expect (range_of(card).worst, range_of(card).best) == (percent(60), percent(90))
+  card.score("C", 6)
+  expect (range_of(card).worst, range_of(card).best) == (percent(70), percent(70))
+}
+
+test "being excused can be the best outcome, beside a bonus" {
+  var card = Scorecard(category("All", [item("A", out_of: 10, bonus: 2), item("B", out_of: 10)]))
+  card.score("A", 12)
+  expect card.results(pending: :maximum).score == percent(110)
+  expect range_of(card).best == percent(120)
+}
+
+test "being excused can be the best outcome, under a cap" {
+  resits = category("Resits", [item("Resit", out_of: 10)], cap: percent(50))
+  var card = Scorecard(category("All", [item("Exam", out_of: 10), resits]))
+  card.score("Exam", 9)
+  expect card.results(pending: :maximum).score == percent(70)
+  expect range_of(card).best == percent(90)
+}
+
+test "a minimum is at risk until it's safe or lost" {
+  exams = [item("A", out_of: 10), item("B", out_of: 10, weight: ratio(1, 2))]
+  var card = Scorecard(category("Exams", exams, minimum: percent(60)))
+  card.score("A", 9)
+  expect range_of(card).minimums_at_risk == []
+  card.score("A", 4)
+  expect range_of(card).minimums_at_risk == ["Exams"] and range_of(card).minimums_lost == []
+  card.score("A", 3)
+  expect range_of(card).minimums_lost == ["Exams"]
+}
+
+test "a card where nothing can count has no range" {
+  expect Scorecard(category("Empty", [])).range() is none
+}
+
+// The card, with all but four of its pending items given a point.
+fn nearly_finished(sample: Sample) -> Scorecard {
+  var card = sample.card()
+  for index, (name, _) in sample.leaves().filter(((_, leaf)) => leaf.mark is :pending) {
+    if index >= 4 { card.score(name, 1) }
+  }
+
+  card
+}
+
+// Every way for the pending items to get nothing, a third or the most, or to be excused.
+fn outcomes(sample: Sample, card: Scorecard) -> List<Scorecard> {
+  var cards: List<Scorecard> = [card]
+  for (name, leaf) in sample.leaves() {
+    if card.mark_of(name) != :pending { continue }
+    most = leaf.out_of + leaf.bonus
+    marks: List<Mark> = [:scored(whole(0)), :scored(ratio(most, 3)), :scored(whole(most)), :excused]
+    cards = cards.flat_map(earlier => marks.map(mark => {
+      var later = copy earlier
+      later.mark(name, mark)
+      later
+    }))
+  }
+
+  cards
+}
+
+test "the range holds every outcome, and is no wider than they are" (recipe: Recipe) {
+  card = nearly_finished(recipe.sample())
+  finals = outcomes(recipe.sample(), card).map(finished => finished.results(pending: :left_out))
+  scores = finals.filter_map(results => results.score)
+  expect (card.range() is none) == scores.is_empty()
+
+  range = card.range() else return
+  expect scores.all(score => not score.is_below(range.worst) and not range.best.is_below(score))
+  expect scores.has(range.worst) and scores.has(range.best)
+  for name, _ in finals[0].lines {
+    misses = finals.count(results => results.missed_minimums.has(name))
+    expect range.minimums_at_risk.has(name) == (misses > 0)
+    expect range.minimums_lost.has(name) == (misses == finals.size)
+  }
+}
