@@ -4,8 +4,9 @@
 
 pub module
 
-part parts/outline, parts/problem, parts/marks, parts/rollup, parts/results
+part parts/outline, parts/problem, parts/marks, parts/rollup, parts/results, parts/needed
 
+import big { Integer }
 import ./fraction { Amount, Fraction, whole }
 import ./mean { Part, Selection }
 

@@ -14,6 +14,7 @@ pub table Reason      | wording: Str {
   duplicate_name      | "is the name of more than one item or category"
   unknown_item        | "isn't an item of this scorecard"
   points_out_of_range | "can't earn that number of points"
+  not_pending         | "isn't pending"
 }
 
 pub Problem is Shown {
