@@ -3,11 +3,22 @@
 pub module
 
 import big { Integer }
+import ./rational { Rational, integer, quotient }
 
 // It's kept in lowest terms, so `==` compares values.
 pub type Fraction { pub readonly numerator: Integer, pub readonly denominator: Integer }
+  claim @denominator.value() > 0
 
 Fraction is Equal
+
+// The number that a fraction stands for, for use in claims.
+pub spec fn Fraction.value(self) -> Rational {
+  opaque
+  quotient(@top(), @bottom())
+}
+
+spec fn Fraction.top(self) -> Int { @numerator.value() }
+spec fn Fraction.bottom(self) -> Int { @denominator.value() }
 
 // Lets a parameter take either an Int or a Fraction.
 pub trait Amount { to_fraction(self) -> Fraction uses nothing }
@@ -20,7 +31,11 @@ pub Fraction is Amount {
   fn to_fraction(self) -> Fraction { self }
 }
 
-pub fn whole(number: Int) -> Fraction { Fraction.from_integer(Integer.from_int(number)) }
+pub fn whole(number: Int) -> Fraction {
+  claim result.value() == integer(number)
+
+  Fraction.from_integer(Integer.from_int(number))
+}
 
 pub fn ratio(numerator: Int, denominator: Int) -> Fraction {
   require denominator != 0
@@ -32,52 +47,91 @@ pub fn ratio(numerator: Int, denominator: Int) -> Fraction {
 pub fn percent(amount: any Amount) -> Fraction { amount.to_fraction().div(whole(100)) }
 
 pub fn Fraction.from_integer(take number: Integer) -> Fraction {
+  claim result.value() == integer(old number.value())
+
   Fraction { numerator: number, denominator: Integer.from_int(1) }
 }
 
 pub fn Fraction.add(self, other: Fraction) -> Fraction {
+  claim result.value() == @value().plus(other.value())
+
+  proof rational.add_quotients(@top(), @bottom(), other.top(), other.bottom())
   numerator = @numerator.mul(other.denominator).add(other.numerator.mul(@denominator))
   reduced(numerator, @denominator.mul(other.denominator))
 }
 
 pub fn Fraction.sub(self, other: Fraction) -> Fraction {
+  claim result.value() == @value().minus(other.value())
+
+  proof rational.multiply_quotients(-1, 1, other.top(), other.bottom())
   @add(Fraction { numerator: other.numerator.neg(), denominator: other.denominator })
 }
 
 pub fn Fraction.mul(self, other: Fraction) -> Fraction {
+  claim result.value() == @value().times(other.value())
+
+  proof rational.multiply_quotients(@top(), @bottom(), other.top(), other.bottom())
   reduced(@numerator.mul(other.numerator), @denominator.mul(other.denominator))
 }
 
 pub fn Fraction.div(self, divisor: Fraction) -> Fraction {
   require divisor.sign() != 0
 
+  claim result.value() == @value().over(divisor.value())
+
+  proof rational.divide_quotients(@top(), @bottom(), divisor.top(), divisor.bottom())
   numerator = @numerator.mul(divisor.denominator).mul_int(divisor.sign())
   reduced(numerator, @denominator.mul(divisor.numerator.abs()))
 }
 
 // Returns -1, 0 or 1.
-pub fn Fraction.sign(self) -> Int { @numerator.sign() }
+pub fn Fraction.sign(self) -> Int {
+  claim result == @numerator.value().sign()
+  claim (result > 0) == @value().is_positive() and (result >= 0) == integer(0).at_most(@value())
+
+  proof rational.cross_multiply(@top(), @bottom(), 0, 1)
+  proof rational.cross_multiply(0, 1, @top(), @bottom())
+  @numerator.sign()
+}
 
 pub fn Fraction.is_below(self, other: Fraction) -> Bool {
+  claim result == not other.value().at_most(@value())
+
+  proof rational.cross_multiply(other.top(), other.bottom(), @top(), @bottom())
   @numerator.mul(other.denominator).compare(other.numerator.mul(@denominator)) < 0
 }
 
 // Returns the greatest whole number that isn't above this one.
-pub fn Fraction.floor(self) -> Integer { @rounded(:floor) }
+pub fn Fraction.floor(self) -> Integer {
+  claim integer(result.value()).at_most(@value())
+  claim not integer(result.value() + 1).at_most(@value())
+
+  below = @rounded(:floor)
+  proof rational.cross_multiply(below.value(), 1, @top(), @bottom())
+  proof rational.cross_multiply(below.value() + 1, 1, @top(), @bottom())
+  below
+}
 
 fn Fraction.rounded(self, rounding: Round) -> Integer {
   @numerator.div_rounded(@denominator, rounding) else panic("a denominator is never 0")
 }
 
 fn reduced(numerator: Integer, denominator: Integer) -> Fraction {
+  proved require denominator.value() > 0
+
+  claim result.value() == quotient(numerator.value(), denominator.value())
+
   common = numerator.magnitude.gcd(denominator.magnitude).to_integer()
-  Fraction {
-    numerator: without_factor(numerator, common),
-    denominator: without_factor(denominator, common),
-  }
+  top = without_factor(numerator, common)
+  bottom = without_factor(denominator, common)
+  proof rational.cross_multiply(top.value(), bottom.value(), numerator.value(), denominator.value())
+  Fraction { numerator: top, denominator: bottom }
 }
 
+// big's `gcd` isn't proved, so this checks that the factor really is one.
 fn without_factor(number: Integer, factor: Integer) -> Integer {
+  claim result.value() * factor.value() == number.value()
+
   division = number.div_rem_truncated(factor) else panic("a common factor is never 0")
   if not division.remainder.is_zero() { panic("a common factor leaves no remainder") }
   division.quotient
