@@ -1,6 +1,9 @@
 // Chooses which of a category's children count, and takes their weighted mean.
 
+part proofs/selection
+
 import ./fraction { Fraction, whole }
+import ./rational { Rational, integer }
 
 // A child, as its category sees it. An optional one may be left out without using up a drop.
 pub data Part { weight: Fraction, score: Fraction?, is_optional: Bool = false }
@@ -19,6 +22,8 @@ pub fn Selection.none_of(part_count: Size) -> Selection {
 
 // Returns none if no part is kept.
 pub fn Selection.mean(self) -> Fraction? {
+  claim result?.value() == @mean_value()
+
   if @weight.sign() > 0 { @weighted_score.div(@weight) } else { none }
 }
 
@@ -39,37 +44,185 @@ fn Selection.keep(edit self, candidate: Candidate) {
 // Keeps the parts that give the highest mean, leaving out up to `drop_lowest` required parts and
 // any optional ones, but never all. With no optional parts, that just drops the lowest.
 pub fn select(parts: [Part], drop_lowest: Int) -> Selection {
+  proved require can_drop(parts, drop_lowest)
+
+  claim is_best_mean(parts, drop_lowest, result.is_kept, result.mean_value())
+
   ranked = best_first(parts)
-  var selection = Selection.none_of(parts.size)
-
-  // These are the required parts that the drops don't stretch to.
-  var still_to_keep = parts.count(part => part.is_required()) - drop_lowest
-  for candidate in ranked {
-    if still_to_keep > 0 and parts[candidate.index].is_required() {
-      selection.keep(candidate)
-      still_to_keep -= 1
-    }
-  }
-
-  // Any other part is kept only if it helps.
-  for candidate in ranked {
-    if not selection.is_kept[candidate.index] and selection.is_improved_by(candidate.score) {
-      selection.keep(candidate)
-    }
-  }
-
+  var selection = keep_required(parts, ranked, drop_lowest)
+  spec required = selection.is_kept
+  selection.keep_helpful(parts, ranked)
+  proof selection_is_best(parts, ranked, drop_lowest, required, selection)
   selection
 }
 
 // Parts that tie stay in order, so the later one is dropped first.
 fn best_first(parts: [Part]) -> List<Candidate> {
+  claim is_ranking(parts, result)
+
   var candidates = List<Candidate>()
   for index, part in parts {
+    invariant lists_parts(parts, candidates, index)
+
     if part.counts() and part.score is some(score) {
       candidates.push(Candidate { index, weight: part.weight, score })
     }
   }
 
   candidates.sort_with((a, b) => b.score.is_below(a.score))
+
+  // The sort only promises its order if no comparison can run out of memory, so this checks it.
+  for rank in 1..candidates.size {
+    invariant is_descending(candidates, rank)
+
+    if candidates[rank - 1].score.is_below(candidates[rank].score) {
+      panic("a sort leaves its items in order")
+    }
+  }
+
   candidates
 }
+
+// Keeps the required parts, apart from the lowest few.
+fn keep_required(parts: [Part], ranked: [Candidate], drop_lowest: Int) -> Selection {
+  proved require is_ranking(parts, ranked) and drop_lowest >= 0
+
+  claim result.adds_up(parts)
+  claim keeps_best_required(parts, ranked, result.is_kept)
+  claim uses_every_drop(parts, drop_lowest, result.is_kept)
+
+  var selection = Selection.none_of(parts.size)
+  var left_out = parts.count(part => part.is_required())
+  proof nothing_kept(parts, selection.is_kept, parts.size)
+  for rank, candidate in ranked {
+    invariant selection.adds_up(parts)
+    invariant keeps_best_required(parts, ranked, selection.is_kept)
+    invariant left_out == drops_used(parts, selection.is_kept, parts.size)
+    invariant left_out >= drop_lowest or not selection.is_kept.has(true)
+    invariant every later in rank..ranked.size { not selection.is_kept[ranked[later].index] }
+    invariant left_out <= drop_lowest or every earlier in 0..rank {
+      not is_dropped(parts, selection.is_kept, ranked[earlier].index)
+    }
+
+    if left_out > drop_lowest and parts[candidate.index].is_required() {
+      proof one_more_kept(parts, selection.is_kept, candidate.index, parts.size)
+      selection.keep(candidate)
+      left_out -= 1
+    }
+  }
+
+  proof no_drops_used(parts, selection.is_kept, parts.size)
+  selection
+}
+
+// Also keeps each other part that raises the mean, or is the first to give it a value.
+fn Selection.keep_helpful(edit self, parts: [Part], ranked: [Candidate]) {
+  proved require is_ranking(parts, ranked) and @adds_up(parts)
+
+  claim @adds_up(parts)
+  claim adds_helpful(parts, ranked, old @is_kept, @is_kept, ranked.size)
+
+  for rank, candidate in ranked {
+    invariant @adds_up(parts)
+    invariant adds_helpful(parts, ranked, old @is_kept, @is_kept, rank)
+
+    proof weight_is_positive(parts, @is_kept, parts.size)
+    if not @is_kept[candidate.index] and @is_improved_by(candidate.score) {
+      proof one_more_kept(parts, @is_kept, candidate.index, parts.size)
+      proof mean_moves_toward(parts, @is_kept, candidate.index)
+      @keep(candidate)
+    }
+  }
+}
+
+// The rest of this file says what `select` claims. `kept` has a flag for each part, and a function
+// that takes `end` looks only at the parts before it.
+
+// `mean` is the mean of a best choice, or none if no part counts.
+pub spec fn is_best_mean(parts: [Part], drop_lowest: Int, kept: [Bool], mean: Rational?) -> Bool {
+  opaque
+  best = mean else return every part in parts { not part.is_counted() }
+  is_best_choice(parts, drop_lowest, kept) and best == mean_of(parts, kept)
+}
+
+// No allowed choice of parts has a higher mean than `kept`, which is allowed itself.
+spec fn is_best_choice(parts: [Part], drop_lowest: Int, kept: [Bool]) -> Bool {
+  is_allowed(parts, drop_lowest, kept) and every other: Choice {
+    if is_allowed(parts, drop_lowest, other.kept) {
+      mean_of(parts, other.kept).at_most(mean_of(parts, kept))
+    }
+  }
+}
+
+pub spec fn Selection.mean_value(self) -> Rational? {
+  if @weight.value().is_positive() { @weighted_score.value().over(@weight.value()) } else { none }
+}
+
+spec data Choice { kept: List<Bool> }
+
+spec fn is_allowed(parts: [Part], drop_lowest: Int, kept: [Bool]) -> Bool {
+  keeps_only_counted(parts, kept)
+    and kept.has(true)
+    and drops_used(parts, kept, parts.size) <= drop_lowest
+}
+
+spec fn keeps_only_counted(parts: [Part], kept: [Bool]) -> Bool {
+  kept.size == parts.size and every i in 0..parts.size {
+    if kept[i] { parts[i].is_counted() }
+  }
+}
+
+spec fn mean_of(parts: [Part], kept: [Bool]) -> Rational {
+  require kept.size == parts.size
+
+  total_score(parts, kept, parts.size).over(total_weight(parts, kept, parts.size))
+}
+
+spec fn total_weight(parts: [Part], kept: [Bool], end: Int) -> Rational {
+  require 0 <= end <= parts.size, kept.size == parts.size
+
+  if end == 0 { return integer(0) }
+  earlier = total_weight(parts, kept, end - 1)
+  if kept[end - 1] { earlier.plus(parts[end - 1].weight.value()) } else { earlier }
+}
+
+spec fn total_score(parts: [Part], kept: [Bool], end: Int) -> Rational {
+  require 0 <= end <= parts.size, kept.size == parts.size
+
+  if end == 0 { return integer(0) }
+  earlier = total_score(parts, kept, end - 1)
+  last = parts[end - 1]
+  if kept[end - 1] {
+    earlier.plus(last.weight.value().times(value_of(last.score)))
+  } else {
+    earlier
+  }
+}
+
+spec fn drops_used(parts: [Part], kept: [Bool], end: Int) -> Int {
+  require 0 <= end <= parts.size, kept.size == parts.size
+
+  claim result >= 0
+
+  if end == 0 {
+    0
+  } else {
+    drops_used(parts, kept, end - 1) + Int(is_dropped(parts, kept, end - 1))
+  }
+}
+
+spec fn is_dropped(parts: [Part], kept: [Bool], index: Int) -> Bool {
+  require 0 <= index < parts.size, kept.size == parts.size
+
+  parts[index].must_count() and not kept[index]
+}
+
+pub spec fn can_drop(parts: [Part], drop_lowest: Int) -> Bool {
+  drop_lowest == 0 or (drop_lowest > 0 and every part in parts { part.weight == parts[0].weight })
+}
+
+pub spec fn Part.is_counted(self) -> Bool { @score is not none and @weight.value().is_positive() }
+pub spec fn Part.must_count(self) -> Bool { @is_counted() and not @is_optional }
+
+// A missing score has the value 0.
+pub spec fn value_of(score: Fraction?) -> Rational { score?.value() else integer(0) }

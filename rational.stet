@@ -3,7 +3,7 @@
 
 pub module
 
-part proofs/rational
+part proofs/rational, proofs/algebra
 
 // Each number has one form, so proofs can put equal numbers in each other's place.
 pub spec data Rational { top: Int, bottom: Int } where bottom > 0 and gcd(top, bottom) == 1

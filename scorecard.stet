@@ -31,9 +31,9 @@ fn register(node: Node, edit names: Set<Text>, edit entries: Entries) fails Prob
 
 // Replaces an item's mark. Points have to be from 0 to the item's `out_of` plus its `bonus`.
 pub fn Scorecard.mark(edit self, name: Str, take mark: Mark) fails Problem {
-  entry = @entries.get(name) else fail Problem { name, reason: :unknown_item }
+  edit entry = @entries.get(name) else fail Problem { name, reason: :unknown_item }
   if not entry.scale.allows(mark) { fail Problem { name, reason: :points_out_of_range } }
-  @entries[name] = Entry { scale: entry.scale, mark }
+  entry.mark = mark
 }
 
 // Short for `mark(name, :scored(points))`.

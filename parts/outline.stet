@@ -7,7 +7,12 @@ pub type Node { name: Text, weight: Fraction, minimum: Fraction?, kind: Kind }
 
 type Kind = item(Scale) | category(Category)
 type Scale { out_of: Fraction, most_points: Fraction }
+
 type Category { children: List<Node>, drop_lowest: Int, cap: Fraction? }
+  claim @drop_lowest >= 0
+  claim if @drop_lowest > 0 {
+    every child in @children { child.weight == @children[0].weight }
+  }
 
 // Describes something that gets a mark. Its score is its points divided by `out_of`, and it can
 // earn up to `bonus` points beyond that. A weight is relative to those of the node's siblings.

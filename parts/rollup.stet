@@ -13,6 +13,8 @@ const at_best = Outlook { pending: :maximum, may_excuse: true }
 type Rollup { part: Part, is_capped: Bool, selection: Selection, children: List<Rollup> }
 
 fn roll_up(node: Node, entries: Entries, outlook: Outlook) -> Rollup {
+  claim result.part.weight == node.weight
+
   match node.kind {
     :item(_) => {
       entry = entries.get(node.name) else panic("every item is given an entry")
@@ -32,6 +34,9 @@ fn item_rollup(node: Node, entry: Entry, outlook: Outlook) -> Rollup {
 }
 
 fn category_rollup(node: Node, group: Category, take children: List<Rollup>) -> Rollup {
+  proved require children.size == group.children.size
+  proved require every i, child in children { child.part.weight == group.children[i].weight }
+
   parts = children.map(child => child.part)
   selection = mean.select(parts, group.drop_lowest)
   uncapped = selection.mean()
