@@ -5,10 +5,12 @@
 pub module
 
 part parts/outline, parts/problem, parts/marks, parts/rollup, parts/results, parts/needed
+part parts/rules
 
 import big { Integer }
 import ./fraction { Amount, Fraction, whole }
 import ./mean { Part, Selection }
+import ./rational { Rational, integer }
 
 pub type Scorecard { root: Node, entries: Entries }
 
@@ -31,6 +33,12 @@ fn register(node: Node, edit names: Set<Text>, edit entries: Entries) fails Prob
 
 // Replaces an item's mark. Points have to be from 0 to the item's `out_of` plus its `bonus`.
 pub fn Scorecard.mark(edit self, name: Str, take mark: Mark) fails Problem {
+  claim if succeeds { @mark_of(name) == old mark } else { identical(self, old self) }
+  claim @root == old @root
+  claim every other: Text {
+    other == name or @entries.get(other) == (old @entries).get(other)
+  }
+
   edit entry = @entries.get(name) else fail Problem { name, reason: :unknown_item }
   if not entry.scale.allows(mark) { fail Problem { name, reason: :points_out_of_range } }
   entry.mark = mark

@@ -33,8 +33,11 @@ fn Scorecard.reaches_with(
   target: Fraction,
   others: Assumption,
 ) -> Bool {
-  var entries = copy @entries
-  entries[name].mark = :scored(Fraction.from_integer(points))
-  rollup = roll_up(@root, entries, Outlook { pending: others })
-  is_success(rollup.part.score, missed_minimums(@root, rollup), target)
+  @with_points(name, points).results(others).reaches(target)
+}
+
+fn Scorecard.with_points(self, name: Str, points: Integer) -> Scorecard {
+  var card = copy self
+  card.score(name, Fraction.from_integer(points))
+  card
 }

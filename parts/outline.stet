@@ -6,10 +6,12 @@ part of scorecard
 pub type Node { name: Text, weight: Fraction, minimum: Fraction?, kind: Kind }
 
 type Kind = item(Scale) | category(Category)
+
 type Scale { out_of: Fraction, most_points: Fraction }
+  claim @out_of.value().is_positive() and integer(0).at_most(@most_points.value())
 
 type Category { children: List<Node>, drop_lowest: Int, cap: Fraction? }
-  claim @drop_lowest >= 0
+  claim @drop_lowest >= 0 and integer(0).at_most(mean.value_of(@cap))
   claim if @drop_lowest > 0 {
     every child in @children { child.weight == @children[0].weight }
   }
@@ -29,6 +31,7 @@ pub fn item(
   if points.sign() <= 0 { fail Problem { name, reason: :out_of_not_positive } }
   if extra_points.sign() < 0 { fail Problem { name, reason: :negative_bonus } }
 
+  proof rational.sum_is_not_negative(points.value(), extra_points.value())
   scale = Scale { out_of: points, most_points: points.add(extra_points) }
   checked_node(name, weight.to_fraction(), minimum, :item(scale))
 }

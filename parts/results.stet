@@ -14,11 +14,7 @@ pub data Results {
 // Whether the final score is at least `target`, and every minimum is met. A missed minimum doesn't
 // lower the score, so use this to decide a pass or a grade.
 pub fn Results.reaches(self, target: Fraction) -> Bool {
-  is_success(@score, @missed_minimums, target)
-}
-
-fn is_success(final_score: Fraction?, missed: [Text], target: Fraction) -> Bool {
-  missed.is_empty() and final_score is some(score) and not score.is_below(target)
+  @missed_minimums.is_empty() and @score is some(score) and not score.is_below(target)
 }
 
 pub data Line {
@@ -58,6 +54,10 @@ fn results_of(root: Node, rollup: Rollup) -> Results {
 }
 
 fn add_lines(node: Node, rollup: Rollup, place: Place, edit lines: Map<Text, Line>) {
+  claim every name: Text {
+    shows(part_named(node, rollup, name), (old lines).get(name), lines.get(name))
+  }
+
   lines[node.name] = Line {
     depth: place.depth,
     is_item: node.kind is :item(_),
@@ -68,7 +68,17 @@ fn add_lines(node: Node, rollup: Rollup, place: Place, edit lines: Map<Text, Lin
   }
 
   :category(group) = node.kind else return
-  for index, child in rollup.children {
+  spec above = lines
+  for index, child_node in group.children {
+    invariant every name: Text {
+      shows(
+        part_among(group.children, rollup.children, name, index),
+        above.get(name),
+        lines.get(name),
+      )
+    }
+
+    child = rollup.children[index]
     is_kept = rollup.selection.is_kept[index]
     share = if is_kept { child.part.weight.div(rollup.selection.weight) } else { whole(0) }
     child_place = Place {
@@ -77,6 +87,6 @@ fn add_lines(node: Node, rollup: Rollup, place: Place, edit lines: Map<Text, Lin
       is_dropped: child.part.counts() and not is_kept,
     }
 
-    add_lines(group.children[index], child, child_place, edit lines)
+    add_lines(child_node, child, child_place, edit lines)
   }
 }

@@ -13,7 +13,7 @@ const at_best = Outlook { pending: :maximum, may_excuse: true }
 type Rollup { part: Part, is_capped: Bool, selection: Selection, children: List<Rollup> }
 
 fn roll_up(node: Node, entries: Entries, outlook: Outlook) -> Rollup {
-  claim result.part.weight == node.weight
+  claim follows_rules(node, entries, outlook, result)
 
   match node.kind {
     :item(_) => {
@@ -28,6 +28,8 @@ fn roll_up(node: Node, entries: Entries, outlook: Outlook) -> Rollup {
 }
 
 fn item_rollup(node: Node, entry: Entry, outlook: Outlook) -> Rollup {
+  claim follows_item_rules(entry, outlook, result.part)
+
   is_optional = outlook.may_excuse and entry.mark is :pending
   part = Part { weight: node.weight, score: entry.score(outlook.pending), is_optional }
   Rollup { part, is_capped: false, selection: Selection.none_of(0), children: [] }
@@ -36,6 +38,8 @@ fn item_rollup(node: Node, entry: Entry, outlook: Outlook) -> Rollup {
 fn category_rollup(node: Node, group: Category, take children: List<Rollup>) -> Rollup {
   proved require children.size == group.children.size
   proved require every i, child in children { child.part.weight == group.children[i].weight }
+
+  claim follows_category_rules(group, result)
 
   parts = children.map(child => child.part)
   selection = mean.select(parts, group.drop_lowest)
@@ -53,6 +57,8 @@ fn category_rollup(node: Node, group: Category, take children: List<Rollup>) -> 
 // Dropping a node doesn't waive its minimum. If it did, a better score could bring the node back
 // in and turn a pass into a failure.
 fn missed_minimums(node: Node, rollup: Rollup) -> List<Text> {
+  claim every name: Text { result.has(name) == is_missed(node, rollup, name) }
+
   var names = List<Text>()
   if misses_minimum(node, rollup.part) { names.push(node.name) }
   :category(group) = node.kind else return names

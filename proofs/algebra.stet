@@ -21,6 +21,15 @@ pub proof fn sums_keep_order(a: Rational, b: Rational, c: Rational, d: Rational)
   plus_commutes(b, d)
 }
 
+pub proof fn sum_is_not_negative(x: Rational, y: Rational) {
+  require integer(0).at_most(x), integer(0).at_most(y)
+
+  claim integer(0).at_most(x.plus(y))
+
+  identities(integer(0))
+  sums_keep_order(integer(0), x, integer(0), y)
+}
+
 pub proof fn distance_keeps_order(weight: Rational, x: Rational, y: Rational, level: Rational) {
   require weight.is_positive()
 
