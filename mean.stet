@@ -1,6 +1,6 @@
 // Chooses which of a category's children count, and takes their weighted mean.
 
-part proofs/selection
+part proofs/selection, proofs/means
 
 import ./fraction { Fraction, whole }
 import ./rational { Rational, integer }
@@ -141,6 +141,11 @@ fn Selection.keep_helpful(edit self, parts: [Part], ranked: [Candidate]) {
 // `mean` is the mean of a best choice, or none if no part counts.
 pub spec fn is_best_mean(parts: [Part], drop_lowest: Int, kept: [Bool], mean: Rational?) -> Bool {
   opaque
+
+  claim if result {
+    (mean is none) == every part in parts { not part.is_counted() }
+  }
+
   best = mean else return every part in parts { not part.is_counted() }
   is_best_choice(parts, drop_lowest, kept) and best == mean_of(parts, kept)
 }

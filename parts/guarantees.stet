@@ -1,0 +1,75 @@
+// What the package promises about several calls taken together.
+
+part of scorecard
+
+// Raising the points of any items lowers no score, and misses no minimum that was met.
+pub proof fn raising_never_lowers(before: Scorecard, after: Scorecard, pending: Assumption) {
+  spec low = before.results(pending)
+  spec high = after.results(pending)
+
+  require before.results(pending) returns _, after.results(pending) returns _
+  require has_same_outline(before, after)
+  require every name, entry in before.entries {
+    is_same_or_raised(entry.mark, after.entries[name].mark)
+  }
+
+  claim is_not_lowered(low.score, high.score)
+  claim every name, line in low.lines { is_not_lowered(line.score, high.lines.get(name)?.score) }
+  claim every name in high.missed_minimums { low.missed_minimums.has(name) }
+
+  outlook = Outlook { pending }
+  prove every name, entry in before.entries {
+    entry_is_at_most(entry, outlook, after.entries[name], outlook)
+  }
+
+  lower = Run { entries: before.entries, outlook }
+  higher = Run { entries: after.entries, outlook }
+  runs_compare(
+    before.root,
+    lower,
+    roll_up(before.root, before.entries, outlook),
+    higher,
+    roll_up(after.root, after.entries, outlook),
+  )
+}
+
+// However the pending items are scored or excused, the final results lie within the range.
+pub proof fn outcome_is_in_range(now: Scorecard, later: Scorecard) {
+  spec outcome = later.results(:left_out)
+
+  require now.range() returns _, later.results(:left_out) returns _
+  require has_same_outline(now, later)
+  require every name, entry in now.entries {
+    entry.mark is :pending or later.entries[name].mark == entry.mark
+  }
+
+  claim if outcome.score is some(score) {
+    now.range() is some(range)
+      and range.worst.value().at_most(score.value())
+      and score.value().at_most(range.best.value())
+      and (every name in outcome.missed_minimums { range.minimums_at_risk.has(name) })
+      and every name in range.minimums_lost { outcome.missed_minimums.has(name) }
+  }
+
+  actual = Run { entries: later.entries, outlook: Outlook { pending: :left_out } }
+  rollup = roll_up(later.root, later.entries, actual.outlook)
+  worst = Run { entries: now.entries, outlook: at_worst }
+  best = Run { entries: now.entries, outlook: at_best }
+  runs_compare(now.root, worst, roll_up(now.root, now.entries, at_worst), actual, rollup)
+  runs_compare(now.root, actual, rollup, best, roll_up(now.root, now.entries, at_best))
+}
+
+// The two cards differ at most in their marks.
+spec fn has_same_outline(a: Scorecard, b: Scorecard) -> Bool {
+  a.root == b.root and every name: Text { a.entries.get(name)?.scale == b.entries.get(name)?.scale }
+}
+
+spec fn is_same_or_raised(before: Mark, after: Mark) -> Bool {
+  before == after
+    or (before is :scored(low) and after is :scored(high) and low.value().at_most(high.value()))
+}
+
+spec fn is_not_lowered(before: Fraction?, after: Fraction?) -> Bool {
+  low = before else return true
+  after is some(high) and low.value().at_most(high.value())
+}

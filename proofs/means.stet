@@ -1,0 +1,99 @@
+// How the best means of two lists of parts compare.
+
+part of mean
+
+// This part is no better than `other`. If it has no score, then `other` needn't count either, and
+// if only `other` has none, then this one's is 0.
+pub spec fn Part.is_at_most(self, other: Part) -> Bool {
+  @weight == other.weight
+    and integer(0).at_most(value_of(other.score))
+    and value_of(@score).at_most(value_of(other.score))
+    and if @score is none { other.score is none or other.is_optional } else { not @is_optional }
+}
+
+pub proof fn better_parts_give_better_mean(
+  drop_lowest: Int,
+  low: [Part],
+  low_kept: [Bool],
+  low_mean: Rational?,
+  high: [Part],
+  high_kept: [Bool],
+  high_mean: Rational?,
+) {
+  spec level = high_mean else integer(0)
+
+  require low.size == high.size, every i in 0..low.size { low[i].is_at_most(high[i]) }
+  require is_best_mean(low, drop_lowest, low_kept, low_mean)
+  require is_best_mean(high, drop_lowest, high_kept, high_mean)
+
+  claim integer(0).at_most(level) and (low_mean else integer(0)).at_most(level)
+
+  if high_mean is not none { mean_is_not_negative(high, high_kept) }
+  if low_mean is not none {
+    // The choice that was made from `low` can be made from `high` too.
+    same = Choice { kept: range_list(0, low.size).map(i => low_kept[i] and high[i].is_counted()) }
+    fewer_drops(high, same.kept, low, low_kept, low.size)
+    surpluses_compare(low, low_kept, high, same.kept, level, low.size)
+    mean_by_surplus(high, same.kept, level)
+    mean_by_surplus(low, low_kept, level)
+    prove if same.kept.has(true) { is_allowed(high, drop_lowest, same.kept) }
+  }
+}
+
+proof fn surpluses_compare(
+  low: [Part],
+  low_kept: [Bool],
+  high: [Part],
+  high_kept: [Bool],
+  level: Rational,
+  end: Int,
+) {
+  require 0 <= end <= low.size, high.size == low.size, high_kept.size == low.size
+  require keeps_only_counted(low, low_kept), integer(0).at_most(level)
+  require every i in 0..low.size {
+    low[i].is_at_most(high[i]) and high_kept[i] == (low_kept[i] and high[i].is_counted())
+  }
+
+  claim total_surplus(low, low_kept, level, end).at_most(total_surplus(high, high_kept, level, end))
+
+  if end > 0 {
+    last = end - 1
+    surpluses_compare(low, low_kept, high, high_kept, level, last)
+    surplus_grows(low[last], high[last], level)
+    rational.sums_keep_order(
+      total_surplus(low, low_kept, level, last),
+      total_surplus(high, high_kept, level, last),
+      if_kept(low_kept[last], surplus(low[last], level)),
+      if_kept(high_kept[last], surplus(high[last], level)),
+    )
+  }
+}
+
+proof fn mean_is_not_negative(parts: [Part], kept: [Bool]) {
+  require keeps_only_counted(parts, kept), kept.has(true)
+  require every part in parts { integer(0).at_most(value_of(part.score)) }
+
+  claim integer(0).at_most(mean_of(parts, kept))
+
+  weight = total_weight(parts, kept, parts.size)
+  weight_is_positive(parts, kept, parts.size)
+  score_is_not_negative(parts, kept, parts.size)
+  rational.over_keeps_order(total_score(parts, kept, parts.size), weight, integer(0))
+  rational.identities(weight)
+}
+
+proof fn score_is_not_negative(parts: [Part], kept: [Bool], end: Int) {
+  require 0 <= end <= parts.size, keeps_only_counted(parts, kept)
+  require every part in parts { integer(0).at_most(value_of(part.score)) }
+
+  claim integer(0).at_most(total_score(parts, kept, end))
+
+  if end > 0 { score_is_not_negative(parts, kept, end - 1) }
+  if end > 0 and kept[end - 1] {
+    weight = parts[end - 1].weight.value()
+    score = value_of(parts[end - 1].score)
+    rational.times_keeps_order(weight, integer(0), score)
+    rational.identities(weight)
+    rational.sum_is_not_negative(total_score(parts, kept, end - 1), weight.times(score))
+  }
+}
