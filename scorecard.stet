@@ -5,7 +5,7 @@
 pub module
 
 part parts/outline, parts/problem, parts/marks, parts/rollup, parts/results, parts/needed
-part parts/rules, parts/guarantees, proofs/comparison
+part parts/rules, parts/guarantees, proofs/comparison, proofs/excusal
 
 import big { Integer }
 import ./fraction { Amount, Fraction, whole }

@@ -59,6 +59,53 @@ pub proof fn outcome_is_in_range(now: Scorecard, later: Scorecard) {
   runs_compare(now.root, actual, rollup, best, roll_up(now.root, now.entries, at_best))
 }
 
+// An excused item gives the same final score as one that was never listed.
+pub proof fn excused_is_as_if_unlisted(
+  full: Scorecard,
+  short: Scorecard,
+  name: Text,
+  pending: Assumption,
+) {
+  require full.results(pending) returns _, short.results(pending) returns _
+  require full.entries.get(name)?.mark == :excused, omits(full.root, short.root, name)
+  require every other, entry in short.entries { full.entries.get(other) == entry }
+
+  claim full.results(pending).score?.value() == short.results(pending).score?.value()
+
+  outlook = Outlook { pending }
+  excused_item_is_ignored(
+    name,
+    full.root,
+    Run { entries: full.entries, outlook },
+    roll_up(full.root, full.entries, outlook),
+    short.root,
+    Run { entries: short.entries, outlook },
+    roll_up(short.root, short.entries, outlook),
+  )
+}
+
+// `short` is `full` without the item that has this name, at any depth.
+spec fn omits(full: Node, short: Node, name: Text) -> Bool {
+  :category(a) = full.kind else return false
+  :category(b) = short.kind else return false
+  full.weight == short.weight
+    and a.drop_lowest == b.drop_lowest
+    and a.cap == b.cap
+    and any index in 0..a.children.size { omits_at(a.children, b.children, name, index) }
+}
+
+// The item that's left out is `full[index]`, or is somewhere below it.
+spec fn omits_at(full: [Node], short: [Node], name: Text, index: Int) -> Bool {
+  if not (0 <= index < full.size) { return false }
+  if full[index].kind is :item(_) {
+    return full[index].name == name and short == full.without(index)
+  }
+
+  short.size == full.size
+    and omits(full[index], short[index], name)
+    and every i in 0..full.size { i == index or short[i] == full[i] }
+}
+
 // The two cards differ at most in their marks.
 spec fn has_same_outline(a: Scorecard, b: Scorecard) -> Bool {
   a.root == b.root and every name: Text { a.entries.get(name)?.scale == b.entries.get(name)?.scale }

@@ -97,3 +97,59 @@ proof fn score_is_not_negative(parts: [Part], kept: [Bool], end: Int) {
     rational.sum_is_not_negative(total_score(parts, kept, end - 1), weight.times(score))
   }
 }
+
+// A part that doesn't count can be taken out of the list.
+pub proof fn uncounted_part_is_ignored(
+  parts: [Part],
+  drop_lowest: Int,
+  kept: [Bool],
+  mean: Rational?,
+  index: Int,
+) {
+  spec fewer = parts.without(index)
+
+  require 0 <= index < parts.size, not parts[index].is_counted()
+  require is_best_mean(parts, drop_lowest, kept, mean), mean is not none
+
+  claim kept.size == parts.size and is_best_mean(fewer, drop_lowest, kept.without(index), mean)
+
+  unfold is_best_mean(parts, drop_lowest, kept, mean)
+  choice_ignores_part(parts, drop_lowest, kept, index)
+  prove every other: Choice {
+    if is_allowed(fewer, drop_lowest, other.kept) {
+      mean_of(fewer, other.kept).at_most(mean_of(parts, kept))
+    }
+  } by {
+    longer = Choice { kept: other.kept[..index] + [false] + other.kept[index..] }
+    prove longer.kept.without(index) == other.kept
+    choice_ignores_part(parts, drop_lowest, longer.kept, index)
+  }
+}
+
+proof fn choice_ignores_part(parts: [Part], drop_lowest: Int, kept: [Bool], index: Int) {
+  require 0 <= index < parts.size,
+    kept.size == parts.size,
+    not kept[index],
+    not parts[index].is_counted()
+
+  claim is_allowed(parts.without(index), drop_lowest, kept.without(index))
+    == is_allowed(parts, drop_lowest, kept)
+  claim mean_of(parts.without(index), kept.without(index)) == mean_of(parts, kept)
+
+  totals_ignore_part(parts, kept, index, parts.size)
+}
+
+proof fn totals_ignore_part(parts: [Part], kept: [Bool], index: Int, end: Int) {
+  spec fewer = parts.without(index)
+  spec fewer_kept = kept.without(index)
+  spec fewer_end = if index < end { end - 1 } else { end }
+
+  require 0 <= index < parts.size, 0 <= end <= parts.size, kept.size == parts.size
+  require not kept[index], not parts[index].is_counted()
+
+  claim total_weight(fewer, fewer_kept, fewer_end) == total_weight(parts, kept, end)
+  claim total_score(fewer, fewer_kept, fewer_end) == total_score(parts, kept, end)
+  claim drops_used(fewer, fewer_kept, fewer_end) == drops_used(parts, kept, end)
+
+  if end > 0 { totals_ignore_part(parts, kept, index, end - 1) }
+}
