@@ -5,7 +5,7 @@
 pub module
 
 part parts/outline, parts/problem, parts/marks, parts/rollup, parts/results, parts/needed
-part parts/rules, parts/guarantees, proofs/comparison, proofs/excusal
+part parts/rules, parts/guarantees, proofs/comparison, proofs/excusal, proofs/search
 
 import big { Integer }
 import ./fraction { Amount, Fraction, whole }
@@ -33,8 +33,10 @@ fn register(node: Node, edit names: Set<Text>, edit entries: Entries) fails Prob
 
 // Replaces an item's mark. Points have to be from 0 to the item's `out_of` plus its `bonus`.
 pub fn Scorecard.mark(edit self, name: Str, take mark: Mark) fails Problem {
+  claim succeeds
+    == ((old @entries).get(name) is some(found) and is_valid_mark(old mark, found.scale))
   claim if succeeds { @mark_of(name) == old mark } else { identical(self, old self) }
-  claim @root == old @root
+  claim has_same_outline(self, old self)
   claim every other: Text {
     other == name or @entries.get(other) == (old @entries).get(other)
   }

@@ -9,9 +9,7 @@ pub type Mark = scored(Fraction) | excused | pending
 pub type Assumption = left_out | zero | maximum
 
 type Entry { scale: Scale, mark: Mark }
-  claim if @mark is :scored(points) {
-    integer(0).at_most(points.value()) and points.value().at_most(@scale.most_points.value())
-  }
+  claim is_valid_mark(@mark, @scale)
 
 // Each item's entry, by the item's name.
 type Entries = Map<Text, Entry>

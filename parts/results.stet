@@ -14,6 +14,9 @@ pub data Results {
 // Whether the final score is at least `target`, and every minimum is met. A missed minimum doesn't
 // lower the score, so use this to decide a pass or a grade.
 pub fn Results.reaches(self, target: Fraction) -> Bool {
+  claim result
+    == (@missed_minimums.size == 0 and @score is some(got) and target.value().at_most(got.value()))
+
   @missed_minimums.is_empty() and @score is some(score) and not score.is_below(target)
 }
 

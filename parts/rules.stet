@@ -23,6 +23,15 @@ spec fn follows_item_rules(entry: Entry, outlook: Outlook, part: Part) -> Bool {
     and part.is_optional == (outlook.may_excuse and entry.mark is :pending)
 }
 
+spec fn is_in_scale(points: Rational, scale: Scale) -> Bool {
+  integer(0).at_most(points) and points.at_most(scale.most_points.value())
+}
+
+spec fn is_valid_mark(mark: Mark, scale: Scale) -> Bool {
+  :scored(points) = mark else return true
+  is_in_scale(points.value(), scale)
+}
+
 spec fn points_of(entry: Entry, pending: Assumption) -> Rational? {
   match (entry.mark, pending) {
     (:scored(points), _) => points.value()
