@@ -89,8 +89,6 @@ pub fn Fraction.sign(self) -> Int {
   claim result == @numerator.value().sign()
   claim (result > 0) == @value().is_positive() and (result >= 0) == integer(0).at_most(@value())
 
-  proof rational.cross_multiply(@top(), @bottom(), 0, 1)
-  proof rational.cross_multiply(0, 1, @top(), @bottom())
   @numerator.sign()
 }
 

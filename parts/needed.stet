@@ -37,6 +37,7 @@ pub fn Scorecard.points_needed(
   // More points never hurt, so this can bisect.
   var too_few = Integer.from_int(-1), enough = copy most
   while too_few.add_int(1).compare(enough) < 0 {
+    // Every score that's tried is one that the item can earn.
     invariant -1 <= too_few.value() < enough.value() <= most.value()
     invariant @reaches_with(name, enough, target, others) returns _
     invariant @reaches_with(name, enough, target, others)

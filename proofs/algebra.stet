@@ -7,7 +7,6 @@ pub proof fn terms_swap(x: Rational, y: Rational, z: Rational) {
 
   plus_associates(x, y, z)
   plus_associates(x, z, y)
-  plus_commutes(y, z)
 }
 
 pub proof fn sums_keep_order(a: Rational, b: Rational, c: Rational, d: Rational) {
@@ -17,8 +16,6 @@ pub proof fn sums_keep_order(a: Rational, b: Rational, c: Rational, d: Rational)
 
   plus_keeps_order(a, b, c)
   plus_keeps_order(c, d, b)
-  plus_commutes(b, c)
-  plus_commutes(b, d)
 }
 
 pub proof fn sum_is_not_negative(x: Rational, y: Rational) {
@@ -26,7 +23,6 @@ pub proof fn sum_is_not_negative(x: Rational, y: Rational) {
 
   claim integer(0).at_most(x.plus(y))
 
-  identities(integer(0))
   sums_keep_order(integer(0), x, integer(0), y)
 }
 
@@ -46,7 +42,6 @@ pub proof fn over_keeps_order(x: Rational, divisor: Rational, level: Rational) {
   claim level.at_most(x.over(divisor)) == divisor.times(level).at_most(x)
 
   times_undoes_over(x, divisor)
-  times_keeps_order(divisor, x.over(divisor), level)
   times_keeps_order(divisor, level, x.over(divisor))
 }
 
@@ -54,9 +49,6 @@ proof fn weights_add(a: Rational, b: Rational, x: Rational) {
   claim a.plus(b).times(x) == a.times(x).plus(b.times(x))
 
   times_distributes(x, a, b)
-  times_commutes(x, a)
-  times_commutes(x, b)
-  times_commutes(x, a.plus(b))
 }
 
 pub proof fn term_splits_at_level(
@@ -80,7 +72,6 @@ pub proof fn term_splits_at_level(
   times_distributes(weight, x.minus(level), level)
   weights_add(total, weight, level)
   plus_associates(surplus.plus(total.times(level)), above, weight.times(level))
-  terms_swap(surplus, total.times(level), above)
   plus_associates(surplus.plus(above), total.times(level), weight.times(level))
 }
 
@@ -94,9 +85,7 @@ pub proof fn mean_lies_between(a: Rational, low: Rational, b: Rational, high: Ra
   plus_keeps_order(integer(0), a, b)
   identities(b)
   scaling_never_reverses(a, low, high)
-  scaling_never_reverses(b, low, high)
   sums_keep_order(a.times(low), a.times(low), b.times(low), b.times(high))
-  sums_keep_order(a.times(low), a.times(high), b.times(high), b.times(high))
   weights_add(a, b, low)
   weights_add(a, b, high)
   over_keeps_order(total, a.plus(b), low)
@@ -108,14 +97,7 @@ proof fn scaling_never_reverses(factor: Rational, x: Rational, y: Rational) {
 
   claim factor.times(x).at_most(factor.times(y))
 
-  if factor.is_positive() {
-    times_keeps_order(factor, x, y)
-  } else {
-    identities(x)
-    identities(y)
-    times_commutes(factor, x)
-    times_commutes(factor, y)
-  }
+  if factor.is_positive() { times_keeps_order(factor, x, y) }
 }
 
 pub proof fn one_more_time(x: Rational, count: Int) {

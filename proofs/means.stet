@@ -113,7 +113,6 @@ pub proof fn uncounted_part_is_ignored(
 
   claim kept.size == parts.size and is_best_mean(fewer, drop_lowest, kept.without(index), mean)
 
-  unfold is_best_mean(parts, drop_lowest, kept, mean)
   choice_ignores_part(parts, drop_lowest, kept, index)
   prove every other: Choice {
     if is_allowed(fewer, drop_lowest, other.kept) {
@@ -121,7 +120,6 @@ pub proof fn uncounted_part_is_ignored(
     }
   } by {
     longer = Choice { kept: other.kept[..index] + [false] + other.kept[index..] }
-    prove longer.kept.without(index) == other.kept
     choice_ignores_part(parts, drop_lowest, longer.kept, index)
   }
 }

@@ -10,14 +10,9 @@ proof fn gcd_divides(a: Int, b: Int) {
 
   rest = a.floor_mod(b)
   common = gcd(a, b)
-  prove common == gcd(b, rest) by { unfold gcd(a, b) }
   if rest > 0 {
     gcd_divides(b, rest)
-    multiply_both_sides(b / common * common, b, a.floor_div(b))
     divides_evenly(a, a.floor_div(b) * (b / common) + rest / common, common)
-  } else {
-    prove common == b by { unfold gcd(b, rest) }
-    divides_evenly(a, a.floor_div(b), b)
   }
 }
 
@@ -31,25 +26,15 @@ proof fn gcd_scales(a: Int, b: Int, factor: Int) {
   decreases b
   claim gcd(a * factor, b * factor) == gcd(a, b) * factor
 
-  unfold gcd(a, b)
-  unfold gcd(a * factor, b * factor)
-  if b > 0 {
-    prove (a * factor).floor_mod(b * factor) == a.floor_mod(b) * factor
-    gcd_scales(b, a.floor_mod(b), factor)
-  }
+  if b > 0 { gcd_scales(b, a.floor_mod(b), factor) }
 }
 
 proof fn factor_cancels(top: Int, bottom: Int, factor: Int) {
   require bottom > 0, factor > 0
   claim quotient(top * factor, bottom * factor) == quotient(top, bottom)
 
-  common = gcd(top, bottom)
   gcd_divides(top, bottom)
   gcd_scales(top, bottom, factor)
-  divides_evenly(top * factor, top / common, common * factor)
-  divides_evenly(bottom * factor, bottom / common, common * factor)
-  unfold quotient(top, bottom)
-  unfold quotient(top * factor, bottom * factor)
 }
 
 pub proof fn cross_multiply(a: Int, b: Int, c: Int, d: Int) {
@@ -101,8 +86,6 @@ pub proof fn order_is_total(x: Rational, y: Rational) {
   claim x.at_most(y) or y.at_most(x)
   claim (x.at_most(y) and y.at_most(x)) == (x == y)
 
-  is_quotient(x)
-  is_quotient(y)
   cross_multiply(x.top, x.bottom, y.top, y.bottom)
 }
 
@@ -124,7 +107,6 @@ pub proof fn identities(x: Rational) {
   plus_commutes(x, integer(0))
   add_quotients(x.top, x.bottom, 0, 1)
   multiply_quotients(x.top, x.bottom, 1, 1)
-  multiply_quotients(x.top, x.bottom, 0, 1)
   cross_multiply(0, x.bottom, 0, 1)
   multiply_quotients(-1, 1, x.top, x.bottom)
   add_quotients(x.top, x.bottom, -x.top, x.bottom)
@@ -135,7 +117,6 @@ pub proof fn plus_associates(x: Rational, y: Rational, z: Rational) {
   claim x.plus(y).plus(z) == x.plus(y.plus(z))
 
   is_quotient(x)
-  is_quotient(z)
   add_quotients(x.top * y.bottom + y.top * x.bottom, x.bottom * y.bottom, z.top, z.bottom)
   add_quotients(x.top, x.bottom, y.top * z.bottom + z.top * y.bottom, y.bottom * z.bottom)
 }

@@ -177,7 +177,6 @@ proof fn surplus_sign(part: Part, level: Rational) {
 
   if part.weight.value().is_positive() {
     rational.distance_keeps_order(part.weight.value(), value_of(part.score), level, level)
-    rational.distance_keeps_order(part.weight.value(), level, value_of(part.score), level)
     rational.identities(level)
     rational.identities(part.weight.value())
   }
@@ -199,11 +198,7 @@ proof fn surplus_adds_up(parts: [Part], kept: [Bool], level: Rational, end: Int)
   claim total_score(parts, kept, end)
     == total_surplus(parts, kept, level, end).plus(total_weight(parts, kept, end).times(level))
 
-  if end == 0 {
-    rational.identities(level)
-    rational.identities(integer(0))
-    rational.times_commutes(level, integer(0))
-  } else {
+  if end > 0 {
     last = parts[end - 1]
     earlier = total_surplus(parts, kept, level, end - 1)
     surplus_adds_up(parts, kept, level, end - 1)
@@ -215,7 +210,6 @@ proof fn surplus_adds_up(parts: [Part], kept: [Bool], level: Rational, end: Int)
       value_of(last.score),
       level,
     )
-    unfold surplus(last, level)
   }
 }
 
@@ -237,7 +231,6 @@ proof fn mean_by_surplus(parts: [Part], kept: [Bool], level: Rational) {
     nothing_kept(parts, kept, parts.size)
     rational.identities(level)
     rational.identities(total)
-    rational.times_commutes(level, integer(0))
   }
 }
 
@@ -254,7 +247,6 @@ proof fn mean_moves_toward(parts: [Part], kept: [Bool], index: Int) {
   claim if kept.has(true) { mean_of(parts, kept).at_most(mean_of(parts, more)) }
 
   weight = total_weight(parts, kept, parts.size)
-  prove more[index]
   one_more_kept(parts, kept, index, parts.size)
   if kept.has(true) {
     weight_is_positive(parts, kept, parts.size)
@@ -335,6 +327,8 @@ proof fn priced_totals_compare(
 
   if end > 0 {
     priced_totals_compare(parts, a, b, level, price, end - 1)
+
+    // Each total grows by what its last part adds.
     priced_step(parts, a, level, price, end - 1)
     priced_step(parts, b, level, price, end - 1)
     rational.sums_keep_order(
@@ -465,7 +459,6 @@ proof fn selection_is_best(
     every part in parts { not part.is_counted() }
   }
 
-  prove drops_the_lowest(parts, required)
   prove is_settled(parts, required, kept)
   weight_is_positive(parts, kept, parts.size)
   fewer_drops(parts, kept, parts, required, parts.size)
