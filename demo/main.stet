@@ -2,16 +2,16 @@
 
 import scorecard { Line, Results, Scorecard, category, item }
 import unicode
-import scorecard/fraction { percent, ratio }
+import scorecard/fraction { percent, ratio, whole }
 
 fn new_course() -> Scorecard {
   quizzes = ["Quiz 1", "Quiz 2", "Quiz 3", "Quiz 4"].map(name => item(name, out_of: 10))
-  labs = [item("Lab 1", out_of: 20, bonus: 5), item("Lab 2", out_of: 30)]
-  exams = [item("Midterm", out_of: 60), item("Final", out_of: 120, weight: 2)]
+  labs = [item("Lab 1", out_of: 20, bonus: whole(5)), item("Lab 2", out_of: 30)]
+  exams = [item("Midterm", out_of: 60), item("Final", out_of: 120, weight: whole(2))]
   Scorecard(category("Chemistry", [
-    category("Quizzes", quizzes, weight: 20, drop_lowest: 1),
-    category("Labs", labs, weight: 30, cap: percent(100)),
-    category("Exams", exams, weight: 50, minimum: percent(50)),
+    category("Quizzes", quizzes, weight: percent(20), drop_lowest: 1),
+    category("Labs", labs, weight: percent(30), cap: percent(100)),
+    category("Exams", exams, weight: percent(50), minimum: percent(50)),
   ]))
 }
 

@@ -22,18 +22,17 @@ type Category { children: List<Node>, drop_lowest: Int, cap: Fraction? }
 pub fn item(
   name: Str,
   out_of: any Amount,
-  weight: any Amount = 1,
-  bonus: any Amount = 0,
+  weight: Fraction = whole(1),
+  bonus: Fraction = whole(0),
   minimum: Fraction? = none,
 ) -> Node fails Problem {
   points = out_of.to_fraction()
-  extra_points = bonus.to_fraction()
   if points.sign() <= 0 { fail Problem { name, reason: :out_of_not_positive } }
-  if extra_points.sign() < 0 { fail Problem { name, reason: :negative_bonus } }
+  if bonus.sign() < 0 { fail Problem { name, reason: :negative_bonus } }
 
-  proof rational.sum_is_not_negative(points.value(), extra_points.value())
-  scale = Scale { out_of: points, most_points: points.add(extra_points) }
-  checked_node(name, weight.to_fraction(), minimum, :item(scale))
+  proof rational.sum_is_not_negative(points.value(), bonus.value())
+  scale = Scale { out_of: points, most_points: points.add(bonus) }
+  checked_node(name, weight, minimum, :item(scale))
 }
 
 // Describes a group whose score is the weighted mean of its children's. It first drops its
@@ -41,7 +40,7 @@ pub fn item(
 pub fn category(
   name: Str,
   take children: List<Node>,
-  weight: any Amount = 1,
+  weight: Fraction = whole(1),
   drop_lowest: Int = 0,
   cap: Fraction? = none,
   minimum: Fraction? = none,
@@ -55,7 +54,7 @@ pub fn category(
   }
 
   group = Category { children, drop_lowest, cap }
-  checked_node(name, weight.to_fraction(), minimum, :category(group))
+  checked_node(name, weight, minimum, :category(group))
 }
 
 fn checked_node(name: Str, take weight: Fraction, minimum: Fraction?, take kind: Kind) -> Node {

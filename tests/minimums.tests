@@ -1,5 +1,5 @@
 import scorecard { Scorecard, category, item }
-import scorecard/fraction { percent, ratio }
+import scorecard/fraction { percent, ratio, whole }
 
 fn inspection() -> Scorecard {
   rooms = [item("Kitchen", out_of: 10, minimum: percent(50)), item("Hall", out_of: 10)]
@@ -10,7 +10,7 @@ fn inspection() -> Scorecard {
       minimum: percent(80),
     ),
     category("Rooms", rooms, drop_lowest: 1),
-    item("License", out_of: 1, weight: 0, minimum: percent(100)),
+    item("License", out_of: 1, weight: whole(0), minimum: percent(100)),
   ]))
 }
 

@@ -4,9 +4,9 @@ import ./samples { Recipe }
 
 fn course() -> Scorecard {
   var card = Scorecard(category("Course", [
-    item("Essay", out_of: 30, weight: 4),
+    item("Essay", out_of: 30, weight: whole(4)),
     item("Talk", out_of: 10),
-    item("Exam", out_of: 80, weight: 5, minimum: percent(40)),
+    item("Exam", out_of: 80, weight: whole(5), minimum: percent(40)),
   ]))
 
   card.score("Essay", 25)

@@ -16,7 +16,8 @@ test "the range closes as marks come in" {
 }
 
 test "being excused can be the best outcome, beside a bonus" {
-  var card = Scorecard(category("All", [item("A", out_of: 10, bonus: 2), item("B", out_of: 10)]))
+  var card =
+    Scorecard(category("All", [item("A", out_of: 10, bonus: whole(2)), item("B", out_of: 10)]))
   card.score("A", 12)
   expect card.results(pending: :maximum).score == percent(110)
   expect range_of(card).best == percent(120)

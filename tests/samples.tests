@@ -1,7 +1,7 @@
 // Generated scorecards. Their numbers are few and small, so that ties and exact hits are common.
 
 import scorecard { Mark, Node, Scorecard, category, item }
-import scorecard/fraction { Fraction, ratio }
+import scorecard/fraction { Fraction, ratio, whole }
 
 pub type Small = Int where 0 <= it <= 3
 pub type OutOf = Int where 1 <= it <= 7
@@ -85,7 +85,7 @@ pub fn Sample.card(self) -> Scorecard {
 
 fn Sample.node(self) -> Node {
   match @shape {
-    :leaf(leaf) => item(@name, leaf.out_of, @weight, leaf.bonus, @minimum)
+    :leaf(leaf) => item(@name, leaf.out_of, @weight, whole(leaf.bonus), @minimum)
     :group(group) => {
       children = group.children.map(child => child.node())
       category(@name, children, @weight, group.drop_lowest, group.cap, @minimum)

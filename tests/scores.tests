@@ -4,9 +4,14 @@ import scorecard/fraction { percent, ratio, whole }
 fn course() -> Scorecard {
   quizzes = List.filled_by(3, i => item("Quiz {i + 1}", out_of: 10))
   Scorecard(category("Course", [
-    category("Quizzes", quizzes, weight: 30, drop_lowest: 1),
-    category("Projects", [item("Essay", out_of: 20, bonus: 5)], weight: 20, cap: percent(110)),
-    item("Exam", out_of: 100, weight: 50),
+    category("Quizzes", quizzes, weight: percent(30), drop_lowest: 1),
+    category(
+      "Projects",
+      [item("Essay", out_of: 20, bonus: whole(5))],
+      weight: percent(20),
+      cap: percent(110),
+    ),
+    item("Exam", out_of: 100, weight: percent(50)),
   ]))
 }
 

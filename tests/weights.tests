@@ -1,16 +1,16 @@
 import scorecard { Assumption, Scorecard, category, item }
-import scorecard/fraction { percent }
+import scorecard/fraction { percent, whole }
 
 fn supplier() -> Scorecard {
   sites = ["North", "South"].map(site => category(site, [
-    item("{site} delivery", out_of: 5, weight: 2),
+    item("{site} delivery", out_of: 5, weight: whole(2)),
     item("{site} quality", out_of: 5),
   ]))
 
   Scorecard(category("Supplier", [
-    category("Sites", sites, weight: 3, drop_lowest: 1, cap: percent(90)),
+    category("Sites", sites, weight: whole(3), drop_lowest: 1, cap: percent(90)),
     item("Price", out_of: 5),
-    item("Survey", out_of: 5, weight: 0),
+    item("Survey", out_of: 5, weight: whole(0)),
   ]))
 }
 
