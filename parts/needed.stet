@@ -43,6 +43,7 @@ pub fn Scorecard.points_needed(
     invariant @reaches_with(name, enough, target, others)
     invariant too_few.value() == -1 or @reaches_with(name, too_few, target, others) returns _
     invariant too_few.value() == -1 or not @reaches_with(name, too_few, target, others)
+    decreases enough.value() - too_few.value()
 
     middle = too_few.add(enough).shr(1)
     proof whole_points_fit(entry.scale, most.value(), middle.value())

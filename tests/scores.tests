@@ -80,3 +80,24 @@ test "a name can't be used twice, at any depth" {
   root = category("All", [item("First", out_of: 1), category("Inner", [item(name, out_of: 1)])])
   expect Scorecard(root) fails Problem { reason: :duplicate_name, .. }
 }
+
+test "thousands of different denominators add up exactly" {
+  // 1/(1 * 2) + 1/(2 * 3) + ... + 1/(n * (n + 1)) is n/(n + 1).
+  count = 2000
+  items = List.filled_by(count, i => item("{i}", out_of: (i + 1) * (i + 2)))
+  var card = Scorecard(category("All", items))
+  for i in 0..count { card.score("{i}", 1) }
+  expect card.results(pending: :zero).score == ratio(1, count + 1)
+}
+
+test "an item that's nested 200 levels deep still counts" {
+  var node = item("Deep", out_of: 1), share = whole(1)
+  for level in 0..200 {
+    node = category("Level {level}", [node, item("Item {level}", out_of: 1, weight: whole(2))])
+    share = share.div(whole(3))
+  }
+
+  card = Scorecard(node)
+  expect card.results(pending: :zero).lines["Deep"].effective_weight == share
+  expect card.points_needed("Deep", percent(100), others: :maximum) == whole(1)
+}
