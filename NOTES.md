@@ -14,3 +14,18 @@
 4. Nothing is rounded before display.
 5. The points that I'm told I need do reach my target, and no lower whole score does.
 6. The effective weights of the items add up to the whole.
+
+## Other rules
+- A category never drops its last child, however many it's told to drop.
+- Children are dropped by score and not by points, and of two that tie, the later one goes. A child
+  that's dropped can be a category.
+- A category that drops is refused unless all its children have equal weights.
+- A category in which nothing counts has no score and no minimum to meet, and its weight goes to its
+  siblings.
+- A minimum applies after the cap, and still applies to what's dropped or has a weight of 0.
+- A cap changes no effective weight. Everything inside a dropped category has an effective weight of
+  0. The weights follow the drops, so they depend on how pending items are treated.
+- Bonus points can take any score over 100%, unless a cap stops them. Negative points are refused.
+- The range's best score and its lost minimums are worked out separately. If a pending item or
+  category can only escape its minimum by being excused, the two may need different outcomes.
+- Names are compared exactly, so case and spaces matter.

@@ -1,3 +1,82 @@
 # scorecard
+A Stet package for course grades, supplier reviews and inspections. It rolls scores up a tree of
+weights, caps, minimums and drop-the-lowest rules in exact fractions, and says what range is still
+possible and what a pending item needs.
 
-A Stet package that rolls scores up a tree of weights, caps and drop-the-lowest rules.
+Add it to a program with `stet add PATH/TO/THIS/FOLDER local/scorecard`.
+
+```stet
+import local/scorecard { Scorecard, category, item }
+import local/scorecard/fraction { percent, ratio }
+
+fn main() {
+  quizzes = ["Quiz 1", "Quiz 2", "Quiz 3"].map(name => item(name, out_of: 10))
+  var card = Scorecard(category("Course", [
+    category("Quizzes", quizzes, weight: percent(40), drop_lowest: 1),
+    item("Exam", out_of: 80, weight: percent(60), minimum: percent(50)),
+  ]))
+
+  card.score("Quiz 1", 6)
+  card.score("Quiz 2", ratio(17, 2))
+  card.excuse("Quiz 3")  // The exam is still pending.
+
+  if card.results(pending: :left_out).score is some(score) {
+    Console.print("So far {score.to_percent()}")  // So far 85.0%
+  }
+
+  if card.range() is some(range) {
+    Console.print("{range.worst.to_percent()} to {range.best.to_percent()}")  // 34.0% to 94.0%
+  }
+
+  if card.points_needed("Exam", percent(80)) is some(points) {
+    Console.print("80% needs {points} points")  // 80% needs 62 points
+  }
+}
+```
+
+demo/main.stet is a longer example, which prints a whole table.
+
+## Calls
+| Call | What it does |
+|-|-|
+| `item(name, out_of, weight: whole(1), bonus: whole(0), minimum: none)` | Describes something to mark. It can earn `bonus` points beyond `out_of`. |
+| `category(name, children, weight: whole(1), drop_lowest: 0, cap: none, minimum: none)` | Describes a group. It drops its lowest children, takes the weighted mean of the rest, and caps that. |
+| `Scorecard(root)` | Makes a card whose items are all pending. Names have to be unique in a card. |
+| `card.score(name, points)`, `card.excuse(name)`, `card.mark(name, :pending)` | Replace an item's mark, which `card.mark_of(name)` reads. |
+| `card.results(pending)` | Gives the final `score`, the `missed_minimums`, and `lines[name]` with each category's and item's `score` and `effective_weight`. Pending items are `:left_out`, `:zero` or at their `:maximum`. |
+| `results.reaches(target)` | Says whether the score is at least the target **and every minimum is met**. A missed minimum lowers no score, so decide passes with this. |
+| `card.range()` | Gives the `worst` and `best` final scores, the `minimums_at_risk` and the `minimums_lost`. |
+| `card.points_needed(name, target, others: :zero)` | Gives the lowest whole points that reach the target, or none if it's out of reach. |
+
+Make a Fraction with `percent(40)`, `ratio(2, 3)`, `whole(7)` or `Fraction.parse("7.5")`, and show it
+with `to_percent` or `to_fixed`. `out_of` and `points` can be plain Ints too. Weights are relative to
+their siblings', and needn't add up to anything. In scores, caps, minimums and targets, 1 is 100%.
+A bad description or mark fails with a `Problem`, which names the item or category. NOTES.md has the
+finer rules.
+
+## What's proved
+These hold for every tree and all marks, whenever the calls return.
+- Raising an item's points lowers no category's score, and misses no minimum that was met.
+- An excused item gives the same final score as one that was never listed.
+- However the pending items are scored or excused, any final score lies within the range. It then
+  misses every minimum that was reported lost, and none that wasn't at risk.
+- Nothing is rounded: each score is the exact weighted mean of the best choice of children that its
+  drops allow, held to its cap.
+- A whole score for a pending item reaches the target exactly when it's at least `points_needed`,
+  with the other pending items as assumed. If that's none, no whole score does.
+- A mark is accepted exactly when the item exists and can earn it. A refused one changes nothing.
+
+The first three are stated in parts/guarantees.stet. The proofs rely on two facts about Stet's
+libraries that are checked on every call: a sort puts its list in order, and a gcd divides both numbers.
+
+## What's only tested
+- Effective weights, that they add up to 1, and the flags for dropped and capped lines.
+- That an excused item leaves the other lines and the missed minimums as if it weren't listed.
+- That the range is no wider than what can really happen.
+- That a new card holds just what was described, and that bad descriptions are refused.
+- Parsing, printing and `==` of fractions.
+
+## Size
+There are no built-in limits. `results` takes about 0.3 ms for 100 items and 0.5 s for 100,000, and
+`points_needed` calls it about once for each binary digit of the item's points. Nesting uses the stack: in a
+native build 10,000 levels work and 100,000 panic, so limit the depth of trees from untrusted input.
