@@ -9,6 +9,8 @@ type Kind = item(Scale) | category(Category)
 
 type Scale { out_of: Fraction, most_points: Fraction }
   claim @out_of.value().is_positive() and integer(0).at_most(@most_points.value())
+  // Full marks are never refused.
+  claim @out_of.value().at_most(@most_points.value())
 
 type Category { children: List<Node>, drop_lowest: Int, cap: Fraction? }
   claim @drop_lowest >= 0 and integer(0).at_most(mean.value_of(@cap))
@@ -26,11 +28,23 @@ pub fn item(
   bonus: Fraction = whole(0),
   minimum: Fraction? = none,
 ) -> Node fails Problem {
+  spec full_marks = out_of.to_fraction().value()
+
+  claim succeeds
+    == (full_marks.is_positive()
+      and not (is_negative(weight) or is_negative(bonus) or is_negative(minimum)))
+  claim if succeeds {
+    result.has_heading(name, weight, minimum)
+      and result.kind is :item(made)
+      and made.out_of.value() == full_marks
+      and made.most_points.value() == full_marks.plus(bonus.value())
+  }
+
   points = out_of.to_fraction()
   if points.sign() <= 0 { fail Problem { name, reason: :out_of_not_positive } }
   if bonus.sign() < 0 { fail Problem { name, reason: :negative_bonus } }
 
-  proof rational.sum_is_not_negative(points.value(), bonus.value())
+  proof rational.adding_never_lowers(points.value(), bonus.value())
   scale = Scale { out_of: points, most_points: points.add(bonus) }
   checked_node(name, weight, minimum, :item(scale))
 }
@@ -45,6 +59,20 @@ pub fn category(
   cap: Fraction? = none,
   minimum: Fraction? = none,
 ) -> Node fails Problem {
+  spec given = old children
+  spec is_even = every child in given { child.weight == given[0].weight }
+
+  claim succeeds
+    == ((drop_lowest == 0 or (drop_lowest > 0 and is_even))
+      and not (is_negative(weight) or is_negative(cap) or is_negative(minimum)))
+  claim if succeeds {
+    result.has_heading(name, weight, minimum)
+      and result.kind is :category(made)
+      and made.children == given
+      and made.drop_lowest == drop_lowest
+      and made.cap == cap
+  }
+
   if drop_lowest < 0 { fail Problem { name, reason: :negative_drop_count } }
   if cap is some(limit) and limit.sign() < 0 { fail Problem { name, reason: :negative_cap } }
 
@@ -64,4 +92,12 @@ fn checked_node(name: Str, take weight: Fraction, minimum: Fraction?, take kind:
   }
 
   Node { name, weight, minimum, kind }
+}
+
+spec fn Node.has_heading(self, name: Str, weight: Fraction, minimum: Fraction?) -> Bool {
+  @name == name and @weight == weight and @minimum == minimum
+}
+
+spec fn is_negative(number: Fraction?) -> Bool {
+  number is some(given) and not integer(0).at_most(given.value())
 }

@@ -26,6 +26,15 @@ pub proof fn sum_is_not_negative(x: Rational, y: Rational) {
   sums_keep_order(integer(0), x, integer(0), y)
 }
 
+pub proof fn adding_never_lowers(x: Rational, extra: Rational) {
+  require integer(0).at_most(extra)
+
+  claim x.at_most(x.plus(extra))
+
+  sums_keep_order(x, x, integer(0), extra)
+  identities(x)
+}
+
 pub proof fn distance_keeps_order(weight: Rational, x: Rational, y: Rational, level: Rational) {
   require weight.is_positive()
 

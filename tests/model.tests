@@ -1,17 +1,17 @@
 // Compares the package with a slow, plain version. The two share only Fraction.
 
 import scorecard { Assumption }
-import scorecard/fraction { Fraction, ratio, whole }
+import scorecard/fraction { Fraction, whole }
 import ./samples { Group, Recipe, Sample }
 
 fn score_of(sample: Sample, pending: Assumption) -> Fraction? {
   match sample.shape {
     :group(group) => group_score(group, pending)
     :leaf(leaf) => match (leaf.mark, pending) {
-      (:scored(points), _) => points.div(whole(leaf.out_of))
+      (:scored(points), _) => points.div(leaf.out_of)
       (:excused, _) | (:pending, :left_out) => none
       (:pending, :zero) => whole(0)
-      (:pending, :maximum) => ratio(leaf.out_of + leaf.bonus, leaf.out_of)
+      (:pending, :maximum) => leaf.most_points().div(leaf.out_of)
     }
   }
 }

@@ -60,7 +60,8 @@ test "the answer is the first that counting up finds" (
     if leaf.mark is not :pending { continue }
 
     var trial = copy card, first: Fraction? = none
-    for points in 0..=leaf.out_of + leaf.bonus {
+    most = leaf.most_points().floor().to_int() else panic("a sample's numbers are small")
+    for points in 0..=most {
       trial.score(name, points)
       if first is none and trial.results(others).reaches(target) { first = whole(points) }
     }

@@ -46,11 +46,12 @@ test "a card where nothing can count has no range" {
   expect Scorecard(category("Empty", [])).range() is none
 }
 
-// The card, with all but four of its pending items given a point.
+// The card, with all but four of its pending items given half marks.
 fn nearly_finished(sample: Sample) -> Scorecard {
   var card = sample.card()
-  for index, (name, _) in sample.leaves().filter(((_, leaf)) => leaf.mark is :pending) {
-    if index >= 4 { card.score(name, 1) }
+  pending = sample.leaves().filter(((_, leaf)) => leaf.mark is :pending)
+  for index, (name, leaf) in pending {
+    if index >= 4 { card.score(name, leaf.out_of.div(whole(2))) }
   }
 
   card
@@ -61,8 +62,8 @@ fn outcomes(sample: Sample, card: Scorecard) -> List<Scorecard> {
   var cards: List<Scorecard> = [card]
   for (name, leaf) in sample.leaves() {
     if card.mark_of(name) != :pending { continue }
-    most = leaf.out_of + leaf.bonus
-    marks: List<Mark> = [:scored(whole(0)), :scored(ratio(most, 3)), :scored(whole(most)), :excused]
+    most = leaf.most_points()
+    marks: List<Mark> = [:scored(whole(0)), :scored(most.div(whole(3))), :scored(most), :excused]
     cards = cards.flat_map(earlier => marks.map(mark => {
       var later = copy earlier
       later.mark(name, mark)

@@ -12,10 +12,12 @@ test "raising a score lowers nothing, and misses no new minimum" (
   before = sample.card().results(pending)
   for (name, leaf) in sample.leaves() {
     :scored(points) = leaf.mark else continue
-    if points == whole(leaf.out_of + leaf.bonus) { continue }
+    most = leaf.most_points()
+    if points == most { continue }
 
     var card = sample.card()
-    card.score(name, points.add(ratio(1, 2)))
+    raised = points.add(ratio(1, 2))
+    card.score(name, if most.is_below(raised) { most } else { raised })
     after = card.results(pending)
     expect after.missed_minimums.all(missed => before.missed_minimums.has(missed))
     for other, line in before.lines {

@@ -1,22 +1,32 @@
 // Generated scorecards. Their numbers are few and small, so that ties and exact hits are common.
 
 import scorecard { Mark, Node, Scorecard, category, item }
-import scorecard/fraction { Fraction, ratio, whole }
+import scorecard/fraction { Fraction, ratio }
 
 pub type Small = Int where 0 <= it <= 3
 pub type OutOf = Int where 1 <= it <= 7
+pub type Divisor = Int where 1 <= it <= 3
 pub type Quarters = Int where 0 <= it <= 5
 pub type Drawn = scored(u8) | excused | pending
 
 // An item or a category, as plain data.
 pub data Sample { name: Text, weight: Fraction, minimum: Fraction?, shape: Shape }
 pub type Shape = leaf(Leaf) | group(Group)
-pub data Leaf { out_of: Int, bonus: Int, mark: Mark }
+pub data Leaf { out_of: Fraction, bonus: Fraction, mark: Mark }
 pub data Group { children: List<Sample>, drop_lowest: Int, cap: Fraction? }
 
 // A step adds an item, or gathers the last few nodes into a category.
 pub type Step = add(NewItem) | gather(NewCategory)
-pub data NewItem { weight: Small, minimum: Quarters?, out_of: OutOf, bonus: Small, mark: Drawn }
+
+// Its `out_of`, its bonus and its points are all divided by `divisor`.
+pub data NewItem {
+  weight: Small,
+  minimum: Quarters?,
+  out_of: OutOf,
+  bonus: Small,
+  divisor: Divisor,
+  mark: Drawn,
+}
 
 pub data NewCategory {
   weight: Small,
@@ -54,13 +64,15 @@ fn quarters(count: Quarters?) -> Fraction? { ratio(try count, 4) }
 
 fn NewItem.shape(self) -> Shape {
   mark: Mark = match @mark {
-    :scored(halves) => :scored(ratio(Int(halves) % (2 * (@out_of + @bonus) + 1), 2))
+    :scored(halves) => :scored(ratio(Int(halves) % (2 * (@out_of + @bonus) + 1), 2 * @divisor))
     :excused => :excused
     :pending => :pending
   }
 
-  :leaf(Leaf { out_of: @out_of, bonus: @bonus, mark })
+  :leaf(Leaf { out_of: ratio(@out_of, @divisor), bonus: ratio(@bonus, @divisor), mark })
 }
+
+pub fn Leaf.most_points(self) -> Fraction { @out_of.add(@bonus) }
 
 fn group_of(nodes: [Sample], drop_lowest: Int, cap: Quarters?) -> Shape {
   children = nodes.map(node => {
@@ -85,7 +97,7 @@ pub fn Sample.card(self) -> Scorecard {
 
 fn Sample.node(self) -> Node {
   match @shape {
-    :leaf(leaf) => item(@name, leaf.out_of, @weight, whole(leaf.bonus), @minimum)
+    :leaf(leaf) => item(@name, leaf.out_of, @weight, leaf.bonus, @minimum)
     :group(group) => {
       children = group.children.map(child => child.node())
       category(@name, children, @weight, group.drop_lowest, group.cap, @minimum)

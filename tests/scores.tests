@@ -75,6 +75,19 @@ test "a refused mark changes nothing" {
   expect card.mark_of("Projects") is none
 }
 
+test "an item out of 7.5 takes full marks, and nothing beyond its bonus" {
+  (bonus, most, score) =
+    each((whole(0), ratio(15, 2), whole(1)), (ratio(1, 4), ratio(31, 4), ratio(31, 30)))
+  var card = Scorecard(item("Quiz", out_of: ratio(15, 2), bonus: bonus))
+  expect card.range()?.best == score
+  card.score("Quiz", most)
+  expect card.results(pending: :left_out).score == score
+  expect card.score("Quiz", most.add(ratio(1, 1000))) fails Problem {
+    reason: :points_out_of_range,
+    ..,
+  }
+}
+
 test "a name can't be used twice, at any depth" {
   name = each("All", "Inner", "First")
   root = category("All", [item("First", out_of: 1), category("Inner", [item(name, out_of: 1)])])
