@@ -6,6 +6,7 @@ pub module
 
 part parts/outline, parts/problem, parts/marks, parts/rollup, parts/results, parts/needed
 part parts/rules, parts/guarantees, proofs/comparison, proofs/excusal, proofs/search
+part proofs/names
 
 import big { Integer }
 import ./fraction { Amount, Fraction, whole }
@@ -13,21 +14,52 @@ import ./mean { Part, Selection }
 import ./rational { Rational, integer }
 
 pub type Scorecard { root: Node, entries: Entries }
+  claim has_unique_names(@root)
+  claim every name: Text { @entries.get(name)?.scale == scale_named(@root, name) }
 
 // Every item starts out pending. Items and categories are found by name, so no two may share one.
 pub fn Scorecard.new(take root: Node) -> Scorecard fails Problem {
+  claim succeeds == has_unique_names(old root)
+  claim if succeeds {
+    result.root == old root and every _, entry in result.entries { entry.mark is :pending }
+  }
+
   var names = Set<Text>(), entries = Entries()
   register(root, edit names, edit entries)
   Scorecard { root, entries }
 }
 
 fn register(node: Node, edit names: Set<Text>, edit entries: Entries) fails Problem {
+  spec listed = (old names).keys() + names_in(node)
+
+  claim succeeds == listed.all_distinct(name => name)
+  claim if succeeds { names.keys() == listed }
+  claim if succeeds {
+    every name: Text {
+      is_entered(scale_named(node, name), (old entries).get(name), entries.get(name))
+    }
+  }
+
   if names.has(node.name) { fail Problem { name: node.name, reason: :duplicate_name } }
   names.add(node.name)
 
   match node.kind {
     :item(scale) => entries[node.name] = Entry { scale, mark: :pending }
-    :category(group) => for child in group.children { register(child, edit names, edit entries) }
+    :category(group) => for index, child in group.children {
+      invariant names.keys()
+        == (old names).keys() + [node.name] + names_among(group.children, index)
+      invariant every name: Text {
+        is_entered(
+          scale_among(group.children, name, index),
+          (old entries).get(name),
+          entries.get(name),
+        )
+      }
+
+      proof names_start_with(group.children, index + 1, group.children.size)
+      prove (names.keys() + names_in(child)).is_prefix_of(listed)
+      register(child, edit names, edit entries)
+    }
   }
 }
 

@@ -101,3 +101,32 @@ spec fn Node.has_heading(self, name: Str, weight: Fraction, minimum: Fraction?) 
 spec fn is_negative(number: Fraction?) -> Bool {
   number is some(given) and not integer(0).at_most(given.value())
 }
+
+spec fn has_unique_names(root: Node) -> Bool {
+  opaque
+  names_in(root).all_distinct(name => name)
+}
+
+// The names of `node` and of all that's below it, in the order that they were described.
+spec fn names_in(node: Node) -> [Text] {
+  :category(group) = node.kind else return [node.name]
+  [node.name] + names_among(group.children, group.children.size)
+}
+
+spec fn names_among(nodes: [Node], end: Int) -> [Text] {
+  if end <= 0 or end > nodes.size { return [] }
+  names_among(nodes, end - 1) + names_in(nodes[end - 1])
+}
+
+// The scale of the item with this name, at or below `node`.
+spec fn scale_named(node: Node, name: Text) -> Scale? {
+  match node.kind {
+    :item(scale) => if node.name == name { scale } else { none }
+    :category(group) => scale_among(group.children, name, group.children.size)
+  }
+}
+
+spec fn scale_among(nodes: [Node], name: Text, end: Int) -> Scale? {
+  if end <= 0 or end > nodes.size { return none }
+  scale_named(nodes[end - 1], name) else scale_among(nodes, name, end - 1)
+}
