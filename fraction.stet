@@ -24,11 +24,19 @@ spec fn Fraction.bottom(self) -> Int { @denominator.value() }
 pub trait Amount { to_fraction(self) -> Fraction uses nothing }
 
 pub Int is Amount {
-  fn to_fraction(self) -> Fraction { whole(self) }
+  fn to_fraction(self) -> Fraction {
+    claim result.value() == integer(self)
+
+    whole(self)
+  }
 }
 
 pub Fraction is Amount {
-  fn to_fraction(self) -> Fraction { self }
+  fn to_fraction(self) -> Fraction {
+    claim result == self
+
+    self
+  }
 }
 
 pub fn whole(number: Int) -> Fraction {
@@ -40,11 +48,17 @@ pub fn whole(number: Int) -> Fraction {
 pub fn ratio(numerator: Int, denominator: Int) -> Fraction {
   require denominator != 0
 
+  claim result.value() == integer(numerator).over(integer(denominator))
+
   whole(numerator).div(whole(denominator))
 }
 
 // `percent(40)` is 2/5.
-pub fn percent(amount: any Amount) -> Fraction { amount.to_fraction().div(whole(100)) }
+pub fn percent(amount: any Amount) -> Fraction {
+  claim result.value() == amount.to_fraction().value().over(integer(100))
+
+  amount.to_fraction().div(whole(100))
+}
 
 pub fn Fraction.from_integer(take number: Integer) -> Fraction {
   claim result.value() == integer(old number.value())

@@ -23,6 +23,23 @@ test "numbers beyond an Int stay exact" {
   expect whole(1).add(tiny).sub(whole(1)) == tiny
 }
 
+test "a common factor beyond an Int cancels, so `==` still compares values" (
+  a: Int,
+  b: Divisor,
+  seed: Int,
+) {
+  huge = whole(Int.max_value())
+  factor = huge.mul(huge).add(whole(seed))
+  expect whole(a).mul(factor).div(whole(b).mul(factor)) == ratio(a, b)
+}
+
+test "a long decimal is read and shown without losing a digit" {
+  text = "-123456789012345678901234567890.000000000000000000000000000001"
+  number = Fraction.parse(text) else panic("it's a decimal")
+  expect number.to_fixed(30) == text
+  expect Fraction.parse("{number}") == number
+}
+
 test "display rounds as it's told to" {
   expect ratio(2, 3).to_percent() == "66.7%"
   expect ratio(89_999, 100_000).to_percent(2) == "90.00%"

@@ -65,13 +65,7 @@ fn register(node: Node, edit names: Set<Text>, edit entries: Entries) fails Prob
 
 // Replaces an item's mark. Points have to be from 0 to the item's `out_of` plus its `bonus`.
 pub fn Scorecard.mark(edit self, name: Str, take mark: Mark) fails Problem {
-  claim succeeds
-    == ((old @entries).get(name) is some(found) and is_valid_mark(old mark, found.scale))
-  claim if succeeds { @mark_of(name) == old mark } else { identical(self, old self) }
-  claim has_same_outline(self, old self)
-  claim every other: Text {
-    other == name or @entries.get(other) == (old @entries).get(other)
-  }
+  claim follows_marking_rules(old self, name, old mark, succeeds, self)
 
   edit entry = @entries.get(name) else fail Problem { name, reason: :unknown_item }
   if not entry.scale.allows(mark) { fail Problem { name, reason: :points_out_of_range } }
@@ -80,11 +74,17 @@ pub fn Scorecard.mark(edit self, name: Str, take mark: Mark) fails Problem {
 
 // Short for `mark(name, :scored(points))`.
 pub fn Scorecard.score(edit self, name: Str, points: any Amount) fails Problem {
+  claim follows_marking_rules(old self, name, :scored(points.to_fraction()), succeeds, self)
+
   @mark(name, :scored(points.to_fraction()))
 }
 
 // Short for `mark(name, :excused)`.
-pub fn Scorecard.excuse(edit self, name: Str) fails Problem { @mark(name, :excused) }
+pub fn Scorecard.excuse(edit self, name: Str) fails Problem {
+  claim follows_marking_rules(old self, name, :excused, succeeds, self)
+
+  @mark(name, :excused)
+}
 
 // Returns none if there's no such item.
 pub fn Scorecard.mark_of(self, name: Str) -> Mark? { @entries.get(name)?.mark }

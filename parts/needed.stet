@@ -64,11 +64,18 @@ fn Scorecard.reaches_with(
 ) -> Bool {
   claim succeeds
     == (@entries.get(name) is some(entry) and is_in_scale(integer(points.value()), entry.scale))
+  claim if succeeds {
+    result == @with_points(name, points).results(others).reaches(target)
+  }
 
   @with_points(name, points).results(others).reaches(target)
 }
 
 fn Scorecard.with_points(self, name: Str, points: Integer) -> Scorecard {
+  claim if succeeds {
+    follows_marking_rules(self, name, :scored(Fraction.from_integer(points)), true, result)
+  }
+
   var card = copy self
   card.score(name, Fraction.from_integer(points))
   card

@@ -32,6 +32,22 @@ spec fn is_valid_mark(mark: Mark, scale: Scale) -> Bool {
   is_in_scale(points.value(), scale)
 }
 
+// A mark is accepted exactly when the item exists and can earn it. Nothing else changes.
+spec fn follows_marking_rules(
+  before: Scorecard,
+  name: Str,
+  mark: Mark,
+  is_accepted: Bool,
+  after: Scorecard,
+) -> Bool {
+  is_accepted == (before.entries.get(name) is some(found) and is_valid_mark(mark, found.scale))
+    and (if is_accepted { after.mark_of(name) == mark } else { identical(after, before) })
+    and has_same_outline(after, before)
+    and every other: Text {
+      other == name or after.entries.get(other) == before.entries.get(other)
+    }
+}
+
 spec fn points_of(entry: Entry, pending: Assumption) -> Rational? {
   match (entry.mark, pending) {
     (:scored(points), _) => points.value()
