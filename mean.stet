@@ -1,6 +1,6 @@
 // Chooses which of a category's children count, and takes their weighted mean.
 
-part proofs/selection, proofs/means
+part proofs/selection, proofs/means, proofs/drops
 
 import ./fraction { Fraction, whole }
 import ./rational { Rational, integer }
@@ -35,6 +35,10 @@ fn Selection.is_improved_by(self, score: Fraction) -> Bool {
 // A part that counts, and its position among all the parts.
 data Candidate { index: Size, weight: Fraction, score: Fraction }
 
+fn Candidate.outranks(self, other: Candidate) -> Bool {
+  if @index < other.index { not @score.is_below(other.score) } else { other.score.is_below(@score) }
+}
+
 fn Selection.keep(edit self, candidate: Candidate) {
   @is_kept[candidate.index] = true
   @weight = @weight.add(candidate.weight)
@@ -47,18 +51,20 @@ pub fn select(parts: [Part], drop_lowest: Int) -> Selection {
   proved require can_drop(parts, drop_lowest)
 
   claim is_best_mean(parts, drop_lowest, result.is_kept, result.mean_value())
+  claim if has_no_options(parts) { result.drops_just_the_lowest(parts, drop_lowest) }
 
   ranked = best_first(parts)
   var selection = keep_required(parts, ranked, drop_lowest)
   spec required = selection.is_kept
   selection.keep_helpful(parts, ranked)
   proof selection_is_best(parts, ranked, drop_lowest, required, selection)
+  proof lowest_are_dropped(parts, ranked, drop_lowest, required, selection)
   selection
 }
 
 // Parts that tie stay in order, so the later one is dropped first.
 fn best_first(parts: [Part]) -> List<Candidate> {
-  claim is_ranking(parts, result)
+  claim is_ranking(parts, result) and breaks_ties(result, result.size)
 
   var candidates = List<Candidate>()
   for index, part in parts {
@@ -73,9 +79,9 @@ fn best_first(parts: [Part]) -> List<Candidate> {
 
   // The sort only promises its order if no comparison can run out of memory, so this checks it.
   for rank in 1..candidates.size {
-    invariant is_descending(candidates, rank)
+    invariant is_descending(candidates, rank) and breaks_ties(candidates, rank)
 
-    if candidates[rank - 1].score.is_below(candidates[rank].score) {
+    if not candidates[rank - 1].outranks(candidates[rank]) {
       panic("a sort leaves its items in order")
     }
   }
@@ -121,12 +127,15 @@ fn Selection.keep_helpful(edit self, parts: [Part], ranked: [Candidate]) {
 
   claim @adds_up(parts)
   claim adds_helpful(parts, ranked, old @is_kept, @is_kept, ranked.size)
+  claim adds_at_most_the_best(ranked, old @is_kept, @is_kept, ranked.size)
 
   for rank, candidate in ranked {
     invariant @adds_up(parts)
     invariant adds_helpful(parts, ranked, old @is_kept, @is_kept, rank)
+    invariant adds_at_most_the_best(ranked, old @is_kept, @is_kept, rank)
 
     proof weight_is_positive(parts, @is_kept, parts.size)
+    proof mean_is_at_least(parts, @is_kept, candidate.score.value())
     if not @is_kept[candidate.index] and @is_improved_by(candidate.score) {
       proof one_more_kept(parts, @is_kept, candidate.index, parts.size)
       proof mean_moves_toward(parts, @is_kept, candidate.index)
@@ -156,6 +165,39 @@ spec fn is_best_choice(parts: [Part], drop_lowest: Int, kept: [Bool]) -> Bool {
     if is_allowed(parts, drop_lowest, other.kept) {
       mean_of(parts, other.kept).at_most(mean_of(parts, kept))
     }
+  }
+}
+
+// Every drop is used, short of the last part, and each part that's dropped ranks below each one
+// that's kept. Only one choice of parts does that.
+pub spec fn Selection.drops_just_the_lowest(self, parts: [Part], drop_lowest: Int) -> Bool {
+  opaque
+
+  claim if result { keeps_only_counted(parts, @is_kept) }
+
+  @adds_up(parts)
+    and has_no_options(parts)
+    and drops_used(parts, @is_kept, parts.size)
+      == min(drop_lowest, max(parts.count(part => part.must_count()) - 1, 0))
+    and every i in 0..parts.size {
+      every j in 0..parts.size {
+        if is_dropped(parts, @is_kept, i) and @is_kept[j] { ranks_below(parts[i], i, parts[j], j) }
+      }
+    }
+}
+
+// No part that counts is optional. That's so everywhere but in the search for the best result.
+pub spec fn has_no_options(parts: [Part]) -> Bool {
+  every part in parts { part.must_count() == part.is_counted() }
+}
+
+// Of two parts that tie, the later one ranks lower.
+spec fn ranks_below(part: Part, index: Int, other: Part, other_index: Int) -> Bool {
+  score = value_of(part.score)
+  if score == value_of(other.score) {
+    index > other_index
+  } else {
+    score.at_most(value_of(other.score))
   }
 }
 

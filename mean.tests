@@ -14,6 +14,16 @@ test "the lowest parts are dropped, and the later one of a tie" {
   expect selection.mean() == percent(70)
 }
 
+test "ties go by position in a long list too" {
+  parts = List.filled_by(300, i => scored(i % 3))
+  expect select(parts, 150).is_kept
+    == List.filled_by(300, i => i % 3 == 2 or (i % 3 == 1 and i < 150))
+}
+
+test "a drop is used even if it doesn't raise the mean" {
+  expect select([scored(70), scored(70), scored(70)], 1).is_kept == [true, true, false]
+}
+
 test "the last part is never dropped" {
   expect select([scored(30), scored(60)], each(1, 2, Int.max_value())).mean() == percent(60)
 }

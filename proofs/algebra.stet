@@ -54,7 +54,7 @@ pub proof fn over_keeps_order(x: Rational, divisor: Rational, level: Rational) {
   times_keeps_order(divisor, level, x.over(divisor))
 }
 
-proof fn weights_add(a: Rational, b: Rational, x: Rational) {
+pub proof fn weights_add(a: Rational, b: Rational, x: Rational) {
   claim a.plus(b).times(x) == a.times(x).plus(b.times(x))
 
   times_distributes(x, a, b)

@@ -28,7 +28,7 @@ pub proof fn better_parts_give_better_mean(
 
   claim integer(0).at_most(level) and (low_mean else integer(0)).at_most(level)
 
-  if high_mean is not none { mean_is_not_negative(high, high_kept) }
+  if high_mean is not none { mean_is_at_least(high, high_kept, integer(0)) }
   if low_mean is not none {
     // The choice that was made from `low` can be made from `high` too.
     same = Choice { kept: range_list(0, low.size).map(i => low_kept[i] and high[i].is_counted()) }
@@ -69,32 +69,47 @@ proof fn surpluses_compare(
   }
 }
 
-proof fn mean_is_not_negative(parts: [Part], kept: [Bool]) {
-  require keeps_only_counted(parts, kept), kept.has(true)
-  require every part in parts { integer(0).at_most(value_of(part.score)) }
+proof fn mean_is_at_least(parts: [Part], kept: [Bool], level: Rational) {
+  require keeps_only_counted(parts, kept)
 
-  claim integer(0).at_most(mean_of(parts, kept))
-
-  weight = total_weight(parts, kept, parts.size)
-  weight_is_positive(parts, kept, parts.size)
-  score_is_not_negative(parts, kept, parts.size)
-  rational.over_keeps_order(total_score(parts, kept, parts.size), weight, integer(0))
-  rational.identities(weight)
+  claim if kept.has(true) and every i, part in parts {
+    if kept[i] { level.at_most(value_of(part.score)) }
+  } {
+    level.at_most(mean_of(parts, kept))
+  } by {
+    weight_is_positive(parts, kept, parts.size)
+    score_is_at_least(parts, kept, level, parts.size)
+    rational.over_keeps_order(
+      total_score(parts, kept, parts.size),
+      total_weight(parts, kept, parts.size),
+      level,
+    )
+  }
 }
 
-proof fn score_is_not_negative(parts: [Part], kept: [Bool], end: Int) {
+proof fn score_is_at_least(parts: [Part], kept: [Bool], level: Rational, end: Int) {
   require 0 <= end <= parts.size, keeps_only_counted(parts, kept)
-  require every part in parts { integer(0).at_most(value_of(part.score)) }
+  require every i, part in parts {
+    if kept[i] { level.at_most(value_of(part.score)) }
+  }
 
-  claim integer(0).at_most(total_score(parts, kept, end))
+  claim total_weight(parts, kept, end).times(level).at_most(total_score(parts, kept, end))
 
-  if end > 0 { score_is_not_negative(parts, kept, end - 1) }
+  rational.identities(level)
+  rational.times_commutes(level, integer(0))
+  if end > 0 { score_is_at_least(parts, kept, level, end - 1) }
   if end > 0 and kept[end - 1] {
+    earlier = total_weight(parts, kept, end - 1)
     weight = parts[end - 1].weight.value()
     score = value_of(parts[end - 1].score)
-    rational.times_keeps_order(weight, integer(0), score)
-    rational.identities(weight)
-    rational.sum_is_not_negative(total_score(parts, kept, end - 1), weight.times(score))
+    rational.times_keeps_order(weight, level, score)
+    rational.weights_add(earlier, weight, level)
+    rational.sums_keep_order(
+      earlier.times(level),
+      total_score(parts, kept, end - 1),
+      weight.times(level),
+      weight.times(score),
+    )
   }
 }
 
