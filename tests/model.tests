@@ -1,6 +1,6 @@
 // Compares the package with a slow, plain version. The two share only Fraction.
 
-import scorecard { Assumption }
+import scorecard { Assumption, Line }
 import scorecard/fraction { Fraction, whole }
 import ./samples { Group, Recipe, Sample }
 
@@ -16,29 +16,46 @@ fn score_of(sample: Sample, pending: Assumption) -> Fraction? {
   }
 }
 
-data Weighted { weight: Fraction, score: Fraction }
+data Weighted { name: Text, weight: Fraction, score: Fraction }
 
-fn group_score(group: Group, pending: Assumption) -> Fraction? {
-  var left = List<Weighted>()
+// The children that count, as those that are kept and those that are dropped.
+fn split_children(group: Group, pending: Assumption) -> (List<Weighted>, List<Weighted>) {
+  var kept = List<Weighted>(), dropped = List<Weighted>()
   for child in group.children {
-    if score_of(child, pending) is some(score) {
-      left.push(Weighted { weight: child.weight, score })
+    if child.weight != whole(0) and score_of(child, pending) is some(score) {
+      kept.push(Weighted { name: child.name, weight: child.weight, score })
     }
   }
 
   for _ in 0..group.drop_lowest {
-    if left.size <= 1 { break }
-    lowest = left.find_where(a => not left.any(b => b.score.is_below(a.score)))
-    _ = left.remove(lowest else panic("some score is the lowest"))
+    if kept.size <= 1 { break }
+    lowest = kept.find_last_where(a => not kept.any(b => b.score.is_below(a.score)))
+    dropped.push(kept.remove(lowest else panic("some score is the lowest")))
   }
 
-  var total_weight = whole(0), score = whole(0)
-  for child in left { total_weight = total_weight.add(child.weight) }
-  if total_weight == whole(0) { return none }
-  for child in left {
-    score = score.add(child.weight.div(total_weight).mul(child.score))
+  (kept, dropped)
+}
+
+fn share_of(name: Str, kept: [Weighted]) -> Fraction {
+  own = kept.first_where(child => child.name == name) else return whole(0)
+  var total = whole(0)
+  for child in kept { total = total.add(child.weight) }
+  own.weight.div(total)
+}
+
+fn mean_of(kept: [Weighted]) -> Fraction? {
+  if kept.is_empty() { return none }
+  var score = whole(0)
+  for child in kept {
+    score = score.add(share_of(child.name, kept).mul(child.score))
   }
 
+  score
+}
+
+fn group_score(group: Group, pending: Assumption) -> Fraction? {
+  (kept, _) = split_children(group, pending)
+  score = try mean_of(kept)
   if group.cap is some(cap) and cap.is_below(score) { cap } else { score }
 }
 
@@ -63,5 +80,38 @@ test "every score and missed minimum matches the plain version" (recipe: Recipe)
 
     expect results.score == score_of(sample, pending)
     expect results.missed_minimums == missed
+  }
+}
+
+fn lines_of(
+  sample: Sample,
+  pending: Assumption,
+  depth: Int,
+  effective_weight: Fraction,
+  is_dropped: Bool,
+) -> List<(Text, Line)> {
+  score = score_of(sample, pending)
+  line = Line { depth, is_item: true, score, effective_weight, is_dropped, is_capped: false }
+  :group(group) = sample.shape else return [(sample.name, line)]
+
+  (kept, dropped) = split_children(group, pending)
+  var lines: List<(Text, Line)> = [
+    (sample.name, Line { ..line, is_item: false, is_capped: score != mean_of(kept) }),
+  ]
+  for child in group.children {
+    weight = effective_weight.mul(share_of(child.name, kept))
+    is_out = dropped.any(other => other.name == child.name)
+    lines.append(lines_of(child, pending, depth + 1, weight, is_out))
+  }
+
+  lines
+}
+
+test "every field of every line matches the plain version" (recipe: Recipe) {
+  sample = recipe.sample()
+  for pending in Assumption.all {
+    root_weight = whole(if score_of(sample, pending) is none { 0 } else { 1 })
+    lines = sample.card().results(pending).lines.map((name, line) => (name, line))
+    expect lines == lines_of(sample, pending, 0, root_weight, false)
   }
 }

@@ -1,5 +1,5 @@
 import scorecard { Assumption, Scorecard, category, item }
-import scorecard/fraction { percent, whole }
+import scorecard/fraction { percent, ratio, whole }
 
 fn supplier() -> Scorecard {
   sites = ["North", "South"].map(site => category(site, [
@@ -36,4 +36,28 @@ test "an excused item's weight goes to its siblings" {
 test "nothing has weight while nothing counts" {
   lines = supplier().results(pending: :left_out).lines
   expect lines.all((_, line) => line.effective_weight.sign() == 0 and not line.is_dropped)
+}
+
+test "a category's weight is its share of its parent's" {
+  lines = supplier().results(pending: :zero).lines
+  expect lines["Supplier"].effective_weight == whole(1)
+  expect lines["Sites"].effective_weight == ratio(3, 4)
+  expect lines["North"].effective_weight == ratio(3, 4)
+  expect lines["South"].effective_weight == whole(0)
+}
+
+test "a dropped category is flagged, but not its items or a weightless one" {
+  var card = supplier()
+  card.score("North quality", 1)
+  card.score("Survey", 0)
+  lines = card.results(pending: :maximum).lines
+  expect lines.filter((_, line) => line.is_dropped).keys() == ["North"]
+}
+
+test "a score that only meets its cap isn't flagged as capped" {
+  var card = supplier()
+  card.score("North quality", ratio(9, 2))
+  expect not card.results(pending: :left_out).lines["Sites"].is_capped
+  card.score("North quality", ratio(451, 100))
+  expect card.results(pending: :left_out).lines["Sites"].is_capped
 }
