@@ -5,8 +5,8 @@
 pub module
 
 part parts/outline, parts/problem, parts/marks, parts/rollup, parts/results, parts/needed
-part parts/rules, parts/guarantees, proofs/comparison, proofs/excusal, proofs/search
-part proofs/names
+part parts/rules, parts/line_rules, parts/guarantees
+part proofs/comparison, proofs/excusal, proofs/lines, proofs/names, proofs/search
 
 import big { Integer }
 import ./fraction { Amount, Fraction, whole }
@@ -91,6 +91,15 @@ pub fn Scorecard.mark_of(self, name: Str) -> Mark? { @entries.get(name)?.mark }
 
 // Scores every category and item, with the pending items treated as `pending` says.
 pub fn Scorecard.results(self, pending: Assumption) -> Results {
+  spec rollup = roll_up(@root, @entries, Outlook { pending })
+
+  claim result.score == rollup.part.score
+  claim every name: Text {
+    result.missed_minimums.has(name) == is_missed(@root, rollup, name)
+  }
+
+  claim follows_line_rules(@root, rollup, result.lines)
+
   results_of(@root, roll_up(@root, @entries, Outlook { pending }))
 }
 

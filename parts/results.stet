@@ -49,7 +49,15 @@ pub data Range {
 // What a node's line takes from the categories above it.
 type Place { depth: Int, effective_weight: Fraction, is_dropped: Bool }
 
+spec fn Place.holds(self, line: Line) -> Bool {
+  line.depth == @depth
+    and line.effective_weight == @effective_weight
+    and line.is_dropped == @is_dropped
+}
+
 fn results_of(root: Node, rollup: Rollup) -> Results {
+  proved require has_unique_names(root)
+
   var lines = Map<Text, Line>()
   effective_weight = whole(if rollup.part.score is none { 0 } else { 1 })
   add_lines(root, rollup, Place { depth: 0, effective_weight, is_dropped: false }, edit lines)
@@ -57,6 +65,12 @@ fn results_of(root: Node, rollup: Rollup) -> Results {
 }
 
 fn add_lines(node: Node, rollup: Rollup, place: Place, edit lines: Map<Text, Line>) {
+  spec listed = (old lines).keys() + names_in(node)
+
+  proved require (lines.keys() + names_in(node)).all_distinct(name => name)
+
+  claim lines.keys() == listed and is_within(old lines, lines)
+  claim is_reported(node, rollup, lines) and place.holds(lines[node.name])
   claim every name: Text {
     shows(part_named(node, rollup, name), (old lines).get(name), lines.get(name))
   }
@@ -73,6 +87,14 @@ fn add_lines(node: Node, rollup: Rollup, place: Place, edit lines: Map<Text, Lin
   :category(group) = node.kind else return
   spec above = lines
   for index, child_node in group.children {
+    invariant lines.keys() == above.keys() + names_among(group.children, index)
+    invariant is_within(above, lines)
+    invariant every i in 0..index {
+      i < rollup.children.size
+        and is_reported(group.children[i], rollup.children[i], lines)
+        and is_placed(lines.get(group.children[i].name), above[node.name], rollup, i)
+    }
+
     invariant every name: Text {
       shows(
         part_among(group.children, rollup.children, name, index),
@@ -90,6 +112,10 @@ fn add_lines(node: Node, rollup: Rollup, place: Place, edit lines: Map<Text, Lin
       is_dropped: child.part.counts() and not is_kept,
     }
 
+    spec earlier = lines
+    proof names_start_with(group.children, index + 1, group.children.size)
+    prove (lines.keys() + names_in(child_node)).is_prefix_of(listed)
     add_lines(child_node, child, child_place, edit lines)
+    proof children_stay_reported(group.children, rollup.children, earlier, lines, index)
   }
 }

@@ -40,6 +40,7 @@ fn category_rollup(node: Node, group: Category, take children: List<Rollup>) -> 
   proved require every i, child in children { child.part.weight == group.children[i].weight }
 
   claim follows_category_rules(group, result)
+  claim records_drops_and_cap(group, result)
 
   parts = children.map(child => child.part)
   selection = mean.select(parts, group.drop_lowest)

@@ -7,10 +7,12 @@ spec fn follows_rules(node: Node, entries: Entries, outlook: Outlook, rollup: Ro
   claim if result { rollup.part.weight == node.weight }
 
   rollup.part.weight == node.weight and match node.kind {
-    :item(_) =>
-      entries.get(node.name) is some(entry) and follows_item_rules(entry, outlook, rollup.part)
+    :item(_) => entries.get(node.name) is some(entry)
+      and follows_item_rules(entry, outlook, rollup.part)
+      and not rollup.is_capped
     :category(group) => rollup.children.size == group.children.size
       and follows_category_rules(group, rollup)
+      and records_drops_and_cap(group, rollup)
       and every i, child in group.children {
         follows_rules(child, entries, outlook, rollup.children[i])
       }
@@ -64,6 +66,15 @@ spec fn follows_category_rules(group: Category, rollup: Rollup) -> Bool {
   mean.is_best_mean(parts, group.drop_lowest, rollup.selection.is_kept, uncapped)
     and rollup.part.score?.value() == held_to(group.cap, uncapped)
     and rollup.part.is_optional == every part in parts { not part.must_count() }
+}
+
+// The rollup says which children were dropped, and whether the cap changed the score.
+spec fn records_drops_and_cap(group: Category, rollup: Rollup) -> Bool {
+  opaque
+  parts = parts_of(rollup)
+  rollup.is_capped == (rollup.part.score?.value() != rollup.selection.mean_value())
+    and (not mean.has_no_options(parts)
+      or rollup.selection.drops_just_the_lowest(parts, group.drop_lowest))
 }
 
 spec fn parts_of(rollup: Rollup) -> [Part] { rollup.children.map(child => child.part) }
