@@ -173,7 +173,7 @@ spec fn is_best_choice(parts: [Part], drop_lowest: Int, kept: [Bool]) -> Bool {
 pub spec fn Selection.drops_just_the_lowest(self, parts: [Part], drop_lowest: Int) -> Bool {
   opaque
 
-  claim if result { keeps_only_counted(parts, @is_kept) }
+  claim if result { @adds_up(parts) }
 
   @adds_up(parts)
     and has_no_options(parts)
@@ -225,7 +225,7 @@ spec fn mean_of(parts: [Part], kept: [Bool]) -> Rational {
   total_score(parts, kept, parts.size).over(total_weight(parts, kept, parts.size))
 }
 
-spec fn total_weight(parts: [Part], kept: [Bool], end: Int) -> Rational {
+pub spec fn total_weight(parts: [Part], kept: [Bool], end: Int) -> Rational {
   require 0 <= end <= parts.size, kept.size == parts.size
 
   if end == 0 { return integer(0) }

@@ -141,3 +141,36 @@ pub proof fn charges_cancel(
   sums_keep_order(y, y, charge.times(integer(y_count)), charge.times(integer(x_count)))
   plus_keeps_order(x, y, charge.times(integer(x_count)))
 }
+
+proof fn over_is_times_inverse(x: Rational, divisor: Rational) {
+  require divisor.is_positive()
+
+  claim x.over(divisor) == integer(1).over(divisor).times(x)
+
+  inverse = integer(1).over(divisor)
+  times_undoes_over(x, divisor)
+  times_undoes_over(integer(1), divisor)
+  times_associates(divisor, inverse, x)
+  times_commutes(integer(1), x)
+  identities(x)
+  times_keeps_order(divisor, x.over(divisor), inverse.times(x))
+  times_keeps_order(divisor, inverse.times(x), x.over(divisor))
+}
+
+// An amount that's shared out by weight gives the same to each unit of weight.
+pub proof fn share_by_units(amount: Rational, weight: Rational, total: Rational) {
+  require integer(0).at_most(amount), weight.is_positive(), total.is_positive()
+
+  claim amount.times(weight.over(total)) == amount.over(total).times(weight)
+  claim integer(0).at_most(amount.times(weight.over(total)))
+
+  inverse = integer(1).over(total)
+  over_is_times_inverse(weight, total)
+  over_is_times_inverse(amount, total)
+  times_associates(amount, inverse, weight)
+  times_commutes(amount, inverse)
+  identities(total)
+  identities(amount)
+  over_keeps_order(weight, total, integer(0))
+  scaling_never_reverses(amount, integer(0), weight.over(total))
+}

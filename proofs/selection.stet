@@ -33,7 +33,7 @@ spec fn is_ranking(parts: [Part], ranked: [Candidate]) -> Bool {
   lists_parts(parts, ranked, parts.size) and is_descending(ranked, ranked.size)
 }
 
-spec fn Selection.adds_up(self, parts: [Part]) -> Bool {
+pub spec fn Selection.adds_up(self, parts: [Part]) -> Bool {
   keeps_only_counted(parts, @is_kept)
     and @weight.value() == total_weight(parts, @is_kept, parts.size)
     and @weighted_score.value() == total_score(parts, @is_kept, parts.size)
@@ -130,7 +130,7 @@ proof fn one_more_kept(parts: [Part], kept: [Bool], index: Int, end: Int) {
   }
 }
 
-proof fn weight_is_positive(parts: [Part], kept: [Bool], end: Int) {
+pub proof fn weight_is_positive(parts: [Part], kept: [Bool], end: Int) {
   require 0 <= end <= parts.size, keeps_only_counted(parts, kept)
 
   claim if any i in 0..end { kept[i] } {
