@@ -59,31 +59,6 @@ pub proof fn outcome_is_in_range(now: Scorecard, later: Scorecard) {
   runs_compare(now.root, actual, rollup, best, roll_up(now.root, now.entries, at_best))
 }
 
-// An excused item gives the same final score as one that was never listed.
-pub proof fn excused_is_as_if_unlisted(
-  full: Scorecard,
-  short: Scorecard,
-  name: Text,
-  pending: Assumption,
-) {
-  require full.results(pending) returns _, short.results(pending) returns _
-  require full.entries.get(name)?.mark == :excused, omits(full.root, short.root, name)
-  require every other, entry in short.entries { full.entries.get(other) == entry }
-
-  claim full.results(pending).score?.value() == short.results(pending).score?.value()
-
-  outlook = Outlook { pending }
-  excused_item_is_ignored(
-    name,
-    full.root,
-    Run { entries: full.entries, outlook },
-    roll_up(full.root, full.entries, outlook),
-    short.root,
-    Run { entries: short.entries, outlook },
-    roll_up(short.root, short.entries, outlook),
-  )
-}
-
 // The items' effective weights add up to the whole, and none of it goes to what doesn't count.
 pub proof fn weights_add_up(card: Scorecard, pending: Assumption) {
   spec results = card.results(pending)
@@ -123,11 +98,62 @@ spec fn has_fair_weight(line: Line) -> Bool {
   }
 }
 
+// An excused item gives the same results as one that was never listed.
+pub proof fn excused_is_as_if_unlisted(
+  full: Scorecard,
+  short: Scorecard,
+  name: Text,
+  pending: Assumption,
+  target: Fraction,
+) {
+  spec listed = full.results(pending)
+  spec unlisted = short.results(pending)
+
+  require full.results(pending) returns _, short.results(pending) returns _
+  require omits_excused(full, short, name)
+
+  claim listed.score?.value() == unlisted.score?.value()
+  claim has_same_names(listed.missed_minimums, unlisted.missed_minimums)
+  claim if listed.reaches(target) returns passes and unlisted.reaches(target) returns would_pass {
+    passes == would_pass
+  }
+
+  cards_agree(full, short, name, Outlook { pending })
+  prove listed.score?.value() == unlisted.score?.value()
+  prove has_same_names(listed.missed_minimums, unlisted.missed_minimums)
+  prove if listed.missed_minimums.first() is some(first) { unlisted.missed_minimums.has(first) }
+  prove if unlisted.missed_minimums.first() is some(first) { listed.missed_minimums.has(first) }
+}
+
+// An excused item gives the same range as one that was never listed.
+pub proof fn excusal_keeps_the_range(full: Scorecard, short: Scorecard, name: Text) {
+  require full.range() returns _, short.range() returns _
+  require omits_excused(full, short, name)
+
+  claim (full.range() is none) == (short.range() is none)
+  claim if full.range() is some(listed) and short.range() is some(unlisted) {
+    listed.worst.value() == unlisted.worst.value()
+      and listed.best.value() == unlisted.best.value()
+      and has_same_names(listed.minimums_at_risk, unlisted.minimums_at_risk)
+      and has_same_names(listed.minimums_lost, unlisted.minimums_lost)
+  }
+
+  cards_agree(full, short, name, at_worst)
+  cards_agree(full, short, name, at_best)
+}
+
+// The item with this name is excused in `full`, and `short` is the same card without it.
+spec fn omits_excused(full: Scorecard, short: Scorecard, name: Text) -> Bool {
+  full.entries.get(name)?.mark == :excused
+    and omits(full.root, short.root, name)
+    and every other, entry in short.entries { full.entries.get(other) == entry }
+}
+
 // `short` is `full` without the item that has this name, at any depth.
 spec fn omits(full: Node, short: Node, name: Text) -> Bool {
   :category(a) = full.kind else return false
   :category(b) = short.kind else return false
-  full.weight == short.weight
+  short.has_heading(full.name, full.weight, full.minimum)
     and a.drop_lowest == b.drop_lowest
     and a.cap == b.cap
     and any index in 0..a.children.size { omits_at(a.children, b.children, name, index) }
@@ -158,4 +184,8 @@ spec fn is_same_or_raised(before: Mark, after: Mark) -> Bool {
 spec fn is_not_lowered(before: Fraction?, after: Fraction?) -> Bool {
   low = before else return true
   after is some(high) and low.value().at_most(high.value())
+}
+
+spec fn has_same_names(a: [Text], b: [Text]) -> Bool {
+  every name: Text { a.has(name) == b.has(name) }
 }

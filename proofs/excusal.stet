@@ -1,66 +1,104 @@
-// Taking an excused item out of the tree changes no score above it.
+// Taking an excused item out of the tree changes nothing else.
 
 part of scorecard
 
-spec fn parts_agree(a: Part, b: Part) -> Bool { a.is_at_most(b) and b.is_at_most(a) }
+// The excused item's name, and what the cards with and without it are rolled up from.
+spec data Excusal { name: Text, full: Entries, short: Entries, outlook: Outlook }
 
-proof fn excused_item_is_ignored(
-  name: Text,
-  full: Node,
-  full_run: Run,
-  full_rollup: Rollup,
-  short: Node,
-  short_run: Run,
-  short_rollup: Rollup,
-) {
-  require omits(full, short, name), full_run.entries.get(name)?.mark == :excused
-  require full_run.is_at_most(short_run), short_run.is_at_most(full_run)
-  require follows_rules(full, full_run.entries, full_run.outlook, full_rollup)
-  require follows_rules(short, short_run.entries, short_run.outlook, short_rollup)
+// These are the same node in the two cards. The excused item may be below it, or elsewhere.
+spec fn Excusal.pairs(self, full: Node, a: Rollup, short: Node, b: Rollup) -> Bool {
+  @full.get(@name)?.mark == :excused
+    and (every other, entry in @short { @full.get(other) == entry })
+    and (full == short or omits(full, short, @name))
+    and follows_rules(full, @full, @outlook, a)
+    and follows_rules(short, @short, @outlook, b)
+}
 
-  claim parts_agree(full_rollup.part, short_rollup.part)
+// The excused item's position among these children, or their number if it isn't one of them.
+spec fn gap_in(full: [Node], short: [Node], name: Text) -> Int {
+  if short.size == full.size { return full.size }
+  range_list(0, full.size).find_where(i => omits_at(full, short, name, i)) else full.size
+}
+
+// Where a child of the shorter list is in the full one.
+spec fn skipping(gap: Int, index: Int) -> Int {
+  if index < gap { index } else { index + 1 }
+}
+
+proof fn cards_agree(full: Scorecard, short: Scorecard, name: Text, outlook: Outlook) {
+  spec a = roll_up(full.root, full.entries, outlook)
+  spec b = roll_up(short.root, short.entries, outlook)
+
+  require omits_excused(full, short, name)
+  require roll_up(full.root, full.entries, outlook) returns _
+  require roll_up(short.root, short.entries, outlook) returns _
+
+  claim rollups_agree(full.root, a, short.root, b)
+
+  excusal = Excusal { name, full: full.entries, short: short.entries, outlook }
+  excused_item_is_ignored(excusal, full.root, a, short.root, b)
+}
+
+spec fn rollups_agree(full: Node, a: Rollup, short: Node, b: Rollup) -> Bool {
+  a.part.agrees_with(b.part)
+    and a.is_capped == b.is_capped
+    and every name: Text { is_missed(full, a, name) == is_missed(short, b, name) }
+}
+
+spec fn children_of(node: Node) -> [Node] {
+  if node.kind is :category(group) { group.children } else { [] }
+}
+
+proof fn children_pair_up(excusal: Excusal, full: Node, a: Rollup, short: Node, b: Rollup) {
+  spec nodes = children_of(full)
+  spec gap = gap_in(nodes, children_of(short), excusal.name)
+
+  require excusal.pairs(full, a, short, b), full.kind is :category(_)
+
+  claim 0 <= gap <= nodes.size and children_of(short).size == nodes.size - Int(gap < nodes.size)
+  claim if gap < nodes.size {
+    nodes[gap].kind is :item(_) and a.children[gap].part.score is none
+  }
+
+  claim every i, child in children_of(short) {
+    excusal.pairs(nodes[skipping(gap, i)], a.children[skipping(gap, i)], child, b.children[i])
+  }
+
+  prove if gap < nodes.size {
+    follows_rules(nodes[gap], excusal.full, excusal.outlook, a.children[gap])
+  }
+}
+
+proof fn excused_item_is_ignored(excusal: Excusal, full: Node, a: Rollup, short: Node, b: Rollup) {
+  require excusal.pairs(full, a, short, b)
+
+  claim rollups_agree(full, a, short, b)
 
   if full.kind is :category(group) and short.kind is :category(short_group) {
     nodes = group.children
-    short_nodes = short_group.children
-    rollups = full_rollup.children
-    short_rollups = short_rollup.children
-    index =
-      range_list(0, nodes.size).find_where(i => omits_at(nodes, short_nodes, name, i)) else never
-
-    if short_nodes.size == nodes.size {
-      excused_item_is_ignored(
-        name,
-        nodes[index],
-        full_run,
-        rollups[index],
-        short_nodes[index],
-        short_run,
-        short_rollups[index],
-      )
-      prove every i in 0..nodes.size {
-        if i != index { parts_agree(rollups[i].part, short_rollups[i].part) }
-      } by {
-        runs_agree(nodes[i], full_run, rollups[i], short_run, short_rollups[i])
-      }
-
-      categories_agree(group, full_rollup, short_group, short_rollup)
-    } else {
-      prove follows_rules(nodes[index], full_run.entries, full_run.outlook, rollups[index])
-      prove every i in 0..short_nodes.size {
-        parts_agree(rollups.without(index)[i].part, short_rollups[i].part)
-      } by {
-        runs_agree(
-          short_nodes[i],
-          full_run,
-          rollups[if i < index { i } else { i + 1 }],
-          short_run,
-          short_rollups[i],
-        )
-      }
-
-      categories_agree(group, without_child(group, full_rollup, index), short_group, short_rollup)
+    gap = gap_in(nodes, short_group.children, excusal.name)
+    children_pair_up(excusal, full, a, short, b)
+    prove every i, child in short_group.children {
+      rollups_agree(nodes[skipping(gap, i)], a.children[skipping(gap, i)], child, b.children[i])
+    } by {
+      at = skipping(gap, i)
+      excused_item_is_ignored(excusal, nodes[at], a.children[at], child, b.children[i])
     }
+
+    prove every i in gap + 1..nodes.size {
+      rollups_agree(nodes[i], a.children[i], short_group.children[i - 1], b.children[i - 1])
+    }
+
+    prove every i in 0..gap {
+      rollups_agree(nodes[i], a.children[i], short_group.children[i], b.children[i])
+    }
+
+    categories_agree(
+      group,
+      if gap < nodes.size { without_child(group, a, gap) } else { a },
+      short_group,
+      b,
+    )
   }
 }
 
@@ -70,6 +108,7 @@ spec fn without_child(group: Category, rollup: Rollup, index: Int) -> Rollup {
 
   claim follows_category_rules(group, result)
   claim result.part == rollup.part and result.children == rollup.children.without(index)
+  claim result.selection.mean_value() == rollup.selection.mean_value()
 
   unfold follows_category_rules(group, rollup)
   selection = rollup.selection
@@ -90,25 +129,21 @@ spec fn without_child(group: Category, rollup: Rollup, index: Int) -> Rollup {
   }
 }
 
-proof fn runs_agree(node: Node, a_run: Run, a: Rollup, b_run: Run, b: Rollup) {
-  require a_run.is_at_most(b_run), b_run.is_at_most(a_run)
-  require follows_rules(node, a_run.entries, a_run.outlook, a)
-  require follows_rules(node, b_run.entries, b_run.outlook, b)
-
-  claim parts_agree(a.part, b.part)
-
-  runs_compare(node, a_run, a, b_run, b)
-  runs_compare(node, b_run, b, a_run, a)
-}
-
 proof fn categories_agree(a_group: Category, a: Rollup, b_group: Category, b: Rollup) {
   require a_group.drop_lowest == b_group.drop_lowest, a_group.cap == b_group.cap
   require follows_category_rules(a_group, a), follows_category_rules(b_group, b)
   require a.part.weight == b.part.weight, a.children.size == b.children.size
-  require every i, child in a.children { parts_agree(child.part, b.children[i].part) }
+  require every i, child in a.children { child.part.agrees_with(b.children[i].part) }
 
-  claim parts_agree(a.part, b.part)
+  claim a.part.agrees_with(b.part) and a.selection.mean_value() == b.selection.mean_value()
 
-  categories_compare(a_group, a, b)
-  categories_compare(a_group, b, a)
+  unfold follows_category_rules(a_group, a)
+  unfold follows_category_rules(b_group, b)
+  mean.same_parts_give_same_mean(
+    a_group.drop_lowest,
+    parts_of(a),
+    a.selection,
+    parts_of(b),
+    b.selection,
+  )
 }

@@ -113,6 +113,47 @@ proof fn score_is_at_least(parts: [Part], kept: [Bool], level: Rational, end: In
   }
 }
 
+pub spec fn Part.agrees_with(self, other: Part) -> Bool {
+  @weight == other.weight
+    and @score?.value() == other.score?.value()
+    and @is_optional == other.is_optional
+}
+
+pub spec fn parts_agree(a: [Part], b: [Part]) -> Bool {
+  a.size == b.size and every i in 0..a.size { a[i].agrees_with(b[i]) }
+}
+
+pub proof fn same_parts_give_same_mean(
+  drop_lowest: Int,
+  a: [Part],
+  from_a: Selection,
+  b: [Part],
+  from_b: Selection,
+) {
+  require parts_agree(a, b)
+  require is_best_mean(a, drop_lowest, from_a.is_kept, from_a.mean_value())
+  require is_best_mean(b, drop_lowest, from_b.is_kept, from_b.mean_value())
+
+  claim from_a.mean_value() == from_b.mean_value()
+
+  if from_a.mean_value() is not none {
+    // Each choice can be made from the other list too, so neither beats the other.
+    totals_agree(a, b, Choice { kept: from_a.is_kept }.kept, a.size)
+    totals_agree(a, b, Choice { kept: from_b.is_kept }.kept, a.size)
+    prove is_allowed(b, drop_lowest, from_a.is_kept) and is_allowed(a, drop_lowest, from_b.is_kept)
+  }
+}
+
+proof fn totals_agree(a: [Part], b: [Part], kept: [Bool], end: Int) {
+  require parts_agree(a, b), kept.size == a.size, 0 <= end <= a.size
+
+  claim total_weight(a, kept, end) == total_weight(b, kept, end)
+  claim total_score(a, kept, end) == total_score(b, kept, end)
+  claim drops_used(a, kept, end) == drops_used(b, kept, end)
+
+  if end > 0 { totals_agree(a, b, kept, end - 1) }
+}
+
 // A part that doesn't count can be taken out of the list.
 pub proof fn uncounted_part_is_ignored(
   parts: [Part],

@@ -1,6 +1,6 @@
 import scorecard { Assumption, Problem, Scorecard, category, item }
 import scorecard/fraction { Fraction, percent, ratio, whole }
-import ./samples { Recipe }
+import ./samples { Recipe, Twelfths }
 
 fn course() -> Scorecard {
   var card = Scorecard(category("Course", [
@@ -46,8 +46,6 @@ test "only a pending item can be asked about" {
   expect course().points_needed("Essay", percent(70)) fails Problem { reason: :not_pending, .. }
   expect course().points_needed("Course", percent(70)) fails Problem { reason: :unknown_item, .. }
 }
-
-type Twelfths = Int where 0 <= it <= 14
 
 test "the answer is the first that counting up finds" (
   recipe: Recipe,

@@ -2,7 +2,7 @@
 
 import scorecard { Assumption }
 import scorecard/fraction { ratio, whole }
-import ./samples { Group, Recipe, Sample }
+import ./samples { Group, Recipe, Sample, Twelfths }
 
 test "raising a score lowers nothing, and misses no new minimum" (
   recipe: Recipe,
@@ -40,6 +40,17 @@ test "excused items might never have been listed" (recipe: Recipe, pending: Assu
   var results = card.results(pending)
   results.lines.retain((name, _) => card.mark_of(name) != :excused)
   expect results == shorter.results(pending)
+  expect card.range() == shorter.range()
+}
+
+test "excused items change no points needed" (recipe: Recipe, others: Assumption, goal: Twelfths) {
+  card = recipe.sample().card()
+  shorter = without_excused(recipe.sample()).card()
+  target = ratio(goal, 12)
+  for (name, leaf) in recipe.sample().leaves() {
+    if leaf.mark is not :pending { continue }
+    expect card.points_needed(name, target, others) == shorter.points_needed(name, target, others)
+  }
 }
 
 test "effective weights add up to 1, and explain the final score" (

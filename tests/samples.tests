@@ -7,6 +7,7 @@ pub type Small = Int where 0 <= it <= 3
 pub type OutOf = Int where 1 <= it <= 7
 pub type Divisor = Int where 1 <= it <= 3
 pub type Quarters = Int where 0 <= it <= 5
+pub type Twelfths = Int where 0 <= it <= 14
 pub type Drawn = scored(u8) | excused | pending
 
 // An item or a category, as plain data.
