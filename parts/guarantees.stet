@@ -142,6 +142,46 @@ pub proof fn excusal_keeps_the_range(full: Scorecard, short: Scorecard, name: Te
   cards_agree(full, short, name, at_best)
 }
 
+// A pending item needs the same points beside an excused item as if that were never listed.
+pub proof fn excusal_keeps_the_points_needed(
+  full: Scorecard,
+  short: Scorecard,
+  name: Text,
+  asked: Text,
+  target: Fraction,
+  others: Assumption,
+) {
+  spec listed = full.points_needed(asked, target, others)
+  spec unlisted = short.points_needed(asked, target, others)
+
+  require omits_excused(full, short, name)
+  require full.points_needed(asked, target, others) returns _
+  require short.points_needed(asked, target, others) returns _
+
+  // The proof tries each card's answer on the other card, so those calls have to return too.
+  require if listed is some(needed) {
+    short.reaches_with(asked, needed.numerator, target, others) returns _
+  }
+
+  require if unlisted is some(needed) {
+    full.reaches_with(asked, needed.numerator, target, others) returns _
+  }
+
+  claim listed?.value() == unlisted?.value()
+
+  if listed is some(needed) {
+    trials_agree(full, short, name, asked, needed.numerator, target, others)
+    prove full.reaches_with(asked, needed.numerator, target, others) returns true
+    prove short.reaches_with(asked, needed.numerator, target, others) returns true
+    prove unlisted is some(other) and other.value().at_most(needed.value())
+  }
+
+  if unlisted is some(needed) {
+    trials_agree(full, short, name, asked, needed.numerator, target, others)
+    prove listed is some(other) and other.value().at_most(needed.value())
+  }
+}
+
 // The item with this name is excused in `full`, and `short` is the same card without it.
 spec fn omits_excused(full: Scorecard, short: Scorecard, name: Text) -> Bool {
   full.entries.get(name)?.mark == :excused

@@ -14,6 +14,7 @@ pub fn Scorecard.points_needed(
   claim succeeds == (@mark_of(name) == :pending)
   claim if succeeds and result is some(needed) {
     needed.value() == integer(needed.numerator.value())
+      and @reaches_with(name, needed.numerator, target, others) returns _
       and @reaches_with(name, needed.numerator, target, others)
   }
 

@@ -147,3 +147,28 @@ proof fn categories_agree(a_group: Category, a: Rollup, b_group: Category, b: Ro
     b.selection,
   )
 }
+
+proof fn trials_agree(
+  full: Scorecard,
+  short: Scorecard,
+  name: Text,
+  asked: Text,
+  points: Integer,
+  target: Fraction,
+  others: Assumption,
+) {
+  require omits_excused(full, short, name), asked != name
+  require full.reaches_with(asked, points, target, others) returns _
+  require short.reaches_with(asked, points, target, others) returns _
+
+  claim full.reaches_with(asked, points, target, others)
+    == short.reaches_with(asked, points, target, others)
+
+  excused_is_as_if_unlisted(
+    full.with_points(asked, points),
+    short.with_points(asked, points),
+    name,
+    others,
+    target,
+  )
+}
