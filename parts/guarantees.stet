@@ -125,6 +125,29 @@ pub proof fn excused_is_as_if_unlisted(
   prove if unlisted.missed_minimums.first() is some(first) { listed.missed_minimums.has(first) }
 }
 
+// Every other line is as it would be if the excused item were never listed.
+pub proof fn excusal_keeps_the_other_lines(
+  full: Scorecard,
+  short: Scorecard,
+  name: Text,
+  pending: Assumption,
+) {
+  spec listed = full.results(pending).lines
+  spec unlisted = short.results(pending).lines
+
+  require full.results(pending) returns _, short.results(pending) returns _
+  require omits_excused(full, short, name)
+
+  claim every other, line in unlisted { is_same_line(listed.get(other), line) }
+
+  outlook = Outlook { pending }
+  a = roll_up(full.root, full.entries, outlook)
+  b = roll_up(short.root, short.entries, outlook)
+  excusal = Excusal { name, full: full.entries, short: short.entries, outlook }
+  cards_agree(full, short, name, outlook)
+  lines_agree(excusal, full.root, a, listed, short.root, b, unlisted)
+}
+
 // An excused item gives the same range as one that was never listed.
 pub proof fn excusal_keeps_the_range(full: Scorecard, short: Scorecard, name: Text) {
   require full.range() returns _, short.range() returns _
@@ -228,4 +251,19 @@ spec fn is_not_lowered(before: Fraction?, after: Fraction?) -> Bool {
 
 spec fn has_same_names(a: [Text], b: [Text]) -> Bool {
   every name: Text { a.has(name) == b.has(name) }
+}
+
+spec fn is_same_line(one: Line?, other: Line?) -> Bool {
+  one is some(a)
+    and other is some(b)
+    and has_same_place(a, b)
+    and a.is_item == b.is_item
+    and a.score?.value() == b.score?.value()
+    and a.is_capped == b.is_capped
+}
+
+spec fn has_same_place(a: Line, b: Line) -> Bool {
+  a.depth == b.depth
+    and a.effective_weight.value() == b.effective_weight.value()
+    and a.is_dropped == b.is_dropped
 }

@@ -72,3 +72,67 @@ proof fn drops_leave_the_kept(parts: [Part], kept: [Bool], end: Int) {
 
   if end > 0 { drops_leave_the_kept(parts, kept, end - 1) }
 }
+
+pub proof fn same_parts_give_same_drops(
+  drop_lowest: Int,
+  a: [Part],
+  from_a: Selection,
+  b: [Part],
+  from_b: Selection,
+) {
+  require parts_agree(a, b)
+  require from_a.drops_just_the_lowest(a, drop_lowest), from_b.drops_just_the_lowest(b, drop_lowest)
+
+  claim from_a.is_kept == from_b.is_kept and from_a.weight.value() == from_b.weight.value()
+
+  prove every i in 0..a.size { from_a.is_kept[i] == from_b.is_kept[i] } by {
+    stays_kept(drop_lowest, a, from_a, b, from_b, i)
+    stays_kept(drop_lowest, b, from_b, a, from_a, i)
+  }
+
+  prove from_a.is_kept == from_b.is_kept
+
+  totals_agree(a, b, from_a.is_kept, a.size)
+}
+
+proof fn stays_kept(
+  drop_lowest: Int,
+  a: [Part],
+  from_a: Selection,
+  b: [Part],
+  from_b: Selection,
+  index: Int,
+) {
+  require parts_agree(a, b), 0 <= index < a.size
+  require from_a.drops_just_the_lowest(a, drop_lowest), from_b.drops_just_the_lowest(b, drop_lowest)
+
+  claim if from_a.is_kept[index] { from_b.is_kept[index] }
+
+  unfold from_a.drops_just_the_lowest(a, drop_lowest)
+  unfold from_b.drops_just_the_lowest(b, drop_lowest)
+
+  // Otherwise `from_b` would drop this part and all that `from_a` drops, which is one too many.
+  if from_a.is_kept[index] and not from_b.is_kept[index] {
+    one_more_kept(b, from_b.is_kept, index, b.size)
+    fewer_drops(a, from_a.is_kept, b, from_b.is_kept.with_item_at(index, true), a.size)
+    prove a.count(part => part.must_count()) == b.count(part => part.must_count())
+  }
+}
+
+// Taking out a part that doesn't count changes no drop.
+pub proof fn drops_ignore_part(parts: [Part], drop_lowest: Int, selection: Selection, index: Int) {
+  require 0 <= index < parts.size, not parts[index].is_counted()
+  require selection.drops_just_the_lowest(parts, drop_lowest)
+
+  claim selection.without(index).drops_just_the_lowest(parts.without(index), drop_lowest)
+
+  unfold selection.drops_just_the_lowest(parts, drop_lowest)
+  unfold selection.without(index).drops_just_the_lowest(parts.without(index), drop_lowest)
+  totals_ignore_part(parts, selection.is_kept, index, parts.size)
+}
+
+pub spec fn Selection.without(self, index: Int) -> Selection {
+  require 0 <= index < @is_kept.size
+
+  Selection { ..self, is_kept: @is_kept.without(index) }
+}

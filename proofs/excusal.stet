@@ -123,10 +123,7 @@ spec fn without_child(group: Category, rollup: Rollup, index: Int) -> Rollup {
     selection.mean_value(),
     index,
   )
-  Rollup {
-    ..shorter,
-    selection: Selection { ..selection, is_kept: selection.is_kept.without(index) },
-  }
+  Rollup { ..shorter, selection: selection.without(index) }
 }
 
 proof fn categories_agree(a_group: Category, a: Rollup, b_group: Category, b: Rollup) {
@@ -146,6 +143,91 @@ proof fn categories_agree(a_group: Category, a: Rollup, b_group: Category, b: Ro
     parts_of(b),
     b.selection,
   )
+}
+
+proof fn lines_agree(
+  excusal: Excusal,
+  full: Node,
+  a: Rollup,
+  a_lines: Map<Text, Line>,
+  short: Node,
+  b: Rollup,
+  b_lines: Map<Text, Line>,
+) {
+  require excusal.pairs(full, a, short, b), not excusal.outlook.may_excuse
+  require is_reported(full, a, a_lines), is_reported(short, b, b_lines)
+  require has_same_place(a_lines[full.name], b_lines[short.name])
+
+  claim every name in names_in(short) { is_same_line(a_lines.get(name), b_lines.get(name)) }
+
+  excused_item_is_ignored(excusal, full, a, short, b)
+  prove is_same_line(a_lines.get(short.name), b_lines.get(short.name))
+  if full.kind is :category(group) and short.kind is :category(short_group) {
+    nodes = group.children
+    gap = gap_in(nodes, short_group.children, excusal.name)
+    children_pair_up(excusal, full, a, short, b)
+    drops_agree(excusal, full, a, short, b)
+    prove every i, child in short_group.children {
+      every name in names_in(child) { is_same_line(a_lines.get(name), b_lines.get(name)) }
+    } by {
+      at = skipping(gap, i)
+      prove is_placed(a_lines.get(nodes[at].name), a_lines[full.name], a, at)
+      prove is_placed(b_lines.get(child.name), b_lines[short.name], b, i)
+      excused_item_is_ignored(excusal, nodes[at], a.children[at], child, b.children[i])
+      lines_agree(excusal, nodes[at], a.children[at], a_lines, child, b.children[i], b_lines)
+    }
+
+    names_come_from_children(short_group.children, short_group.children.size)
+  }
+}
+
+proof fn drops_agree(excusal: Excusal, full: Node, a: Rollup, short: Node, b: Rollup) {
+  spec gap = gap_in(children_of(full), children_of(short), excusal.name)
+
+  require excusal.pairs(full, a, short, b),
+    not excusal.outlook.may_excuse,
+    full.kind is :category(_)
+
+  claim a.selection.weight.value() == b.selection.weight.value()
+  claim every i, is_kept in b.selection.is_kept {
+    a.selection.is_kept.get(skipping(gap, i)) == is_kept
+  }
+
+  :category(group) = full.kind else never
+  children_pair_up(excusal, full, a, short, b)
+  drops_are_exact(full, Run { entries: excusal.full, outlook: excusal.outlook }, a)
+  drops_are_exact(short, Run { entries: excusal.short, outlook: excusal.outlook }, b)
+  prove every i, child in b.children {
+    a.children[skipping(gap, i)].part.agrees_with(child.part)
+  } by {
+    at = skipping(gap, i)
+    excused_item_is_ignored(
+      excusal,
+      group.children[at],
+      a.children[at],
+      children_of(short)[i],
+      child,
+    )
+  }
+
+  if gap < group.children.size {
+    mean.drops_ignore_part(parts_of(a), group.drop_lowest, a.selection, gap)
+    mean.same_parts_give_same_drops(
+      group.drop_lowest,
+      parts_of(a).without(gap),
+      a.selection.without(gap),
+      parts_of(b),
+      b.selection,
+    )
+  } else {
+    mean.same_parts_give_same_drops(
+      group.drop_lowest,
+      parts_of(a),
+      a.selection,
+      parts_of(b),
+      b.selection,
+    )
+  }
 }
 
 proof fn trials_agree(

@@ -15,3 +15,13 @@ proof fn names_start_with(nodes: [Node], earlier: Int, end: Int) {
 
   if earlier < end { names_start_with(nodes, earlier, end - 1) }
 }
+
+proof fn names_come_from_children(nodes: [Node], end: Int) {
+  require 0 <= end <= nodes.size
+
+  claim every name in names_among(nodes, end) {
+    any i in 0..end { names_in(nodes[i]).has(name) }
+  }
+
+  if end > 0 { names_come_from_children(nodes, end - 1) }
+}
