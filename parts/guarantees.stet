@@ -38,10 +38,7 @@ pub proof fn outcome_is_in_range(now: Scorecard, later: Scorecard) {
   spec outcome = later.results(:left_out)
 
   require now.range() returns _, later.results(:left_out) returns _
-  require has_same_outline(now, later)
-  require every name, entry in now.entries {
-    entry.mark is :pending or later.entries[name].mark == entry.mark
-  }
+  require can_become(now, later)
 
   claim if outcome.score is some(score) {
     now.range() is some(range)
@@ -51,12 +48,80 @@ pub proof fn outcome_is_in_range(now: Scorecard, later: Scorecard) {
       and every name in range.minimums_lost { outcome.missed_minimums.has(name) }
   }
 
-  actual = Run { entries: later.entries, outlook: Outlook { pending: :left_out } }
-  rollup = roll_up(later.root, later.entries, actual.outlook)
-  worst = Run { entries: now.entries, outlook: at_worst }
-  best = Run { entries: now.entries, outlook: at_best }
-  runs_compare(now.root, worst, roll_up(now.root, now.entries, at_worst), actual, rollup)
-  runs_compare(now.root, actual, rollup, best, roll_up(now.root, now.entries, at_best))
+  cards_compare(now, at_worst, later, Outlook { pending: :left_out })
+  cards_compare(later, Outlook { pending: :left_out }, now, at_best)
+}
+
+// The worst result is a real one, which comes of scoring 0 on every pending item.
+pub proof fn worst_can_happen(now: Scorecard, later: Scorecard) {
+  spec outcome = later.results(:left_out)
+
+  require now.range() returns _, later.results(:left_out) returns _
+  require can_become(now, later)
+  require every name, entry in now.entries {
+    if entry.mark is :pending {
+      later.entries[name].mark is :scored(points) and points.value() == integer(0)
+    }
+  }
+
+  claim if now.range() is some(range) {
+    outcome.score?.value() == range.worst.value()
+      and has_same_names(outcome.missed_minimums, range.minimums_at_risk)
+  }
+
+  cards_compare(now, at_worst, later, Outlook { pending: :left_out })
+  cards_compare(later, Outlook { pending: :left_out }, now, at_worst)
+}
+
+// Once nothing is pending, the range is a single result.
+pub proof fn finished_range_is_closed(card: Scorecard) {
+  require card.range() returns _
+  require every _, entry in card.entries { entry.mark is not :pending }
+
+  claim if card.range() is some(range) {
+    range.best.value() == range.worst.value()
+      and has_same_names(range.minimums_lost, range.minimums_at_risk)
+  }
+
+  cards_compare(card, at_worst, card, at_best)
+  cards_compare(card, at_best, card, at_worst)
+}
+
+// The points that are needed with the other pending items at zero are enough however those turn
+// out.
+pub proof fn needed_points_are_safe(
+  now: Scorecard,
+  later: Scorecard,
+  name: Text,
+  target: Fraction,
+) {
+  spec outcome = later.results(:left_out)
+
+  require now.points_needed(name, target, :zero) returns _, later.results(:left_out) returns _
+  require can_become(now, later)
+  require now.points_needed(name, target, :zero) is some(needed)
+    and later.mark_of(name) is some(:scored(points))
+    and needed.value().at_most(points.value())
+
+  claim outcome.missed_minimums.size == 0
+  claim if outcome.score is some(score) { target.value().at_most(score.value()) }
+
+  enough = now.points_needed(name, target, :zero) else never
+  trial = now.with_points(name, enough.numerator)
+  prove enough.value() == integer(enough.numerator.value())
+  prove now.reaches_with(name, enough.numerator, target, :zero) returns _
+  prove trial.entries.get(name)?.mark is some(:scored(tried)) and tried.value() == enough.value()
+  prove has_same_outline(trial, later)
+  prove is_same_or_raised(trial.entries[name].mark, later.entries[name].mark)
+  prove every other: Text {
+    other == name or trial.entries.get(other) == now.entries.get(other)
+  }
+
+  zero_is_the_worst(trial, later)
+  prove trial.results(:zero).reaches(target)
+  prove if outcome.missed_minimums.first() is some(first) {
+    trial.results(:zero).missed_minimums.has(first)
+  }
 }
 
 // The items' effective weights add up to the whole, and none of it goes to what doesn't count.
@@ -232,6 +297,13 @@ spec fn omits_at(full: [Node], short: [Node], name: Text, index: Int) -> Bool {
   short.size == full.size
     and omits(full[index], short[index], name)
     and every i in 0..full.size { i == index or short[i] == full[i] }
+}
+
+// The two cards differ at most in the marks that are pending `now`.
+spec fn can_become(now: Scorecard, later: Scorecard) -> Bool {
+  has_same_outline(now, later) and every name, entry in now.entries {
+    entry.mark is :pending or later.entries[name].mark == entry.mark
+  }
 }
 
 // The two cards differ at most in their marks.

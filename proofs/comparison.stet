@@ -15,7 +15,7 @@ spec fn entry_is_at_most(
   low_points = points_of(low, low_outlook.pending)
   high_points = points_of(high, high_outlook.pending)
   low.scale == high.scale
-    and not low_outlook.may_excuse
+    and not (low_outlook.may_excuse and low.mark is :pending)
     and (low_points else integer(0)).at_most(high_points else integer(0))
     and (low_points is not none
       or high_points is none
@@ -44,6 +44,29 @@ spec fn parts_compare(lower: Run, low: Part?, higher: Run, high: Part?) -> Bool 
   high is some(high_part)
     and low_part.is_at_most(high_part)
     and (low_part.score is none or high_part.score is not none or not lower.loses_no_score(higher))
+}
+
+proof fn cards_compare(
+  worse: Scorecard,
+  low_outlook: Outlook,
+  better: Scorecard,
+  high_outlook: Outlook,
+) {
+  spec lower = Run { entries: worse.entries, outlook: low_outlook }
+  spec higher = Run { entries: better.entries, outlook: high_outlook }
+  spec low = roll_up(worse.root, worse.entries, low_outlook)
+  spec high = roll_up(better.root, better.entries, high_outlook)
+
+  require worse.root == better.root, lower.is_at_most(higher)
+  require roll_up(worse.root, worse.entries, low_outlook) returns _
+  require roll_up(better.root, better.entries, high_outlook) returns _
+
+  claim parts_compare(lower, low.part, higher, high.part)
+  claim every name: Text {
+    if is_missed(better.root, high, name) { is_missed(worse.root, low, name) }
+  }
+
+  runs_compare(worse.root, lower, low, higher, high)
 }
 
 proof fn runs_compare(node: Node, lower: Run, low: Rollup, higher: Run, high: Rollup) {

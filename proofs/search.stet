@@ -70,3 +70,19 @@ proof fn trial_settles(
     more_points_never_hurt(card, name, tried, points, target, others)
   }
 }
+
+proof fn zero_is_the_worst(trial: Scorecard, later: Scorecard) {
+  spec assumed = trial.results(:zero)
+  spec outcome = later.results(:left_out)
+
+  require trial.results(:zero) returns _, later.results(:left_out) returns _
+  require has_same_outline(trial, later)
+  require every name, entry in trial.entries {
+    entry.mark is :pending or is_same_or_raised(entry.mark, later.entries[name].mark)
+  }
+
+  claim mean.value_of(assumed.score).at_most(mean.value_of(outcome.score))
+  claim every name in outcome.missed_minimums { assumed.missed_minimums.has(name) }
+
+  cards_compare(trial, at_worst, later, Outlook { pending: :left_out })
+}
