@@ -48,6 +48,14 @@ test "display rounds as it's told to" {
   expect ratio(-1, 200).to_fixed(3) == "-0.005" and ratio(-1, 200).to_fixed(1) == "0.0"
 }
 
+test "display rounds once, and a half goes up" {
+  half = ratio(8985, 10_000)
+  hair = ratio(1, Int.max_value()).mul(ratio(1, Int.max_value()))
+  expect half.to_percent() == "89.9%" and half.sub(hair).to_percent() == "89.8%"
+  expect half.to_fixed(3) == "0.899" and half.sub(hair).to_fixed(3) == "0.898"
+  expect percent(90).sub(hair).to_percent(0, :floor) == "89%"
+}
+
 test "what's printed reads back" (a: Int, b: Divisor) {
   expect Fraction.parse("{ratio(a, b)}") == ratio(a, b)
 }

@@ -43,8 +43,15 @@ test "a huge scale is searched quickly" {
 }
 
 test "only a pending item can be asked about" {
-  expect course().points_needed("Essay", percent(70)) fails Problem { reason: :not_pending, .. }
-  expect course().points_needed("Course", percent(70)) fails Problem { reason: :unknown_item, .. }
+  expect course().points_needed("Essay", percent(70)) fails Problem {
+    name: "Essay",
+    reason: :not_pending,
+  }
+
+  expect course().points_needed("Course", percent(70)) fails Problem {
+    name: "Course",
+    reason: :unknown_item,
+  }
 }
 
 test "the answer is the first that counting up finds" (

@@ -3,16 +3,30 @@ import scorecard/fraction { percent, ratio, whole }
 
 test "an item's numbers are checked" {
   expect item("a", out_of: each(0, -1)) fails Problem { name: "a", reason: :out_of_not_positive }
-  expect item("a", out_of: 1, bonus: whole(-1)) fails Problem { reason: :negative_bonus, .. }
-  expect item("a", out_of: 1, weight: ratio(-1, 2)) fails Problem { reason: :negative_weight, .. }
-  expect item("a", out_of: 1, minimum: percent(-1)) fails Problem { reason: :negative_minimum, .. }
+  expect item("a", out_of: 1, bonus: whole(-1)) fails Problem { name: "a", reason: :negative_bonus }
+  expect item("a", out_of: 1, weight: ratio(-1, 2)) fails Problem {
+    name: "a",
+    reason: :negative_weight,
+  }
+
+  expect item("a", out_of: 1, minimum: percent(-1)) fails Problem {
+    name: "a",
+    reason: :negative_minimum,
+  }
 }
 
 test "a category's numbers are checked" {
   expect category("c", [], weight: whole(-1)) fails Problem { name: "c", reason: :negative_weight }
-  expect category("c", [], drop_lowest: -1) fails Problem { reason: :negative_drop_count, .. }
-  expect category("c", [], cap: percent(-1)) fails Problem { reason: :negative_cap, .. }
-  expect category("c", [], minimum: percent(-1)) fails Problem { reason: :negative_minimum, .. }
+  expect category("c", [], drop_lowest: -1) fails Problem {
+    name: "c",
+    reason: :negative_drop_count,
+  }
+
+  expect category("c", [], cap: percent(-1)) fails Problem { name: "c", reason: :negative_cap }
+  expect category("c", [], minimum: percent(-1)) fails Problem {
+    name: "c",
+    reason: :negative_minimum,
+  }
 }
 
 test "only equally weighted children can be dropped" {
@@ -25,8 +39,8 @@ test "only equally weighted children can be dropped" {
     drop_lowest: 1,
   ) succeeds
   expect category("c", [light, heavy], drop_lowest: 1) fails Problem {
+    name: "c",
     reason: :unequal_weights,
-    ..,
   }
 }
 

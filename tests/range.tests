@@ -42,6 +42,15 @@ test "a minimum is at risk until it's safe or lost" {
   expect range_of(card).minimums_lost == ["Exams"]
 }
 
+test "the range names each minimum once, in the order of the outline" {
+  exams = ["C", "A", "B"].map(name => item(name, out_of: 10, minimum: percent(50)))
+  var card = Scorecard(category("Exams", exams, minimum: percent(90)))
+  card.score("C", 4)
+  card.score("B", 4)
+  expect range_of(card).minimums_at_risk == ["Exams", "C", "A", "B"]
+  expect range_of(card).minimums_lost == ["Exams", "C", "B"]
+}
+
 test "a card where nothing can count has no range" {
   expect Scorecard(category("Empty", [])).range() is none
 }

@@ -70,7 +70,8 @@ test "a refused mark changes nothing" {
   card.score("Essay", 12)
   points = each(ratio(-1, 100), ratio(2501, 100))
   expect card.score("Essay", points) fails Problem { name: "Essay", reason: :points_out_of_range }
-  expect card.excuse(each("Projects", "essay", "")) fails Problem { reason: :unknown_item, .. }
+  unknown = each("Projects", "essay", "")
+  expect card.excuse(unknown) fails Problem { name, reason: :unknown_item } and name == unknown
   expect card.mark_of("Essay") == :scored(whole(12))
   expect card.mark_of("Projects") is none
 }
@@ -91,7 +92,7 @@ test "an item out of 7.5 takes full marks, and nothing beyond its bonus" {
 test "a name can't be used twice, at any depth" {
   name = each("All", "Inner", "First")
   root = category("All", [item("First", out_of: 1), category("Inner", [item(name, out_of: 1)])])
-  expect Scorecard(root) fails Problem { reason: :duplicate_name, .. }
+  expect Scorecard(root) fails Problem { name: blamed, reason: :duplicate_name } and blamed == name
 }
 
 test "thousands of different denominators add up exactly" {
