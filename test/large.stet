@@ -1,0 +1,30 @@
+// Scores the widest and the deepest cards that README.md says will work.
+
+import scorecard { Scorecard, category, item }
+import scorecard/fraction { percent, whole }
+
+fn check_wide_card() {
+  count = 100_000
+  items = List.filled_by(count, i => item("{i}", out_of: 10))
+  var card = Scorecard(category("All", items, drop_lowest: count / 2))
+  for i in 0..count { card.score("{i}", i % 10) }
+
+  // The scores from 5 to 9 are kept.
+  if card.results(pending: :zero).score != percent(70) { panic("the wide card's score is wrong") }
+}
+
+fn check_deep_card() {
+  var node = item("Deep", out_of: 10)
+  for level in 0..10_000 { node = category("{level}", [node]) }
+  card = Scorecard(node)
+
+  if card.range()?.best != percent(100) { panic("the deep card's range is wrong") }
+  if card.points_needed("Deep", percent(65)) != whole(7) {
+    panic("the deep card's points needed are wrong")
+  }
+}
+
+fn main() {
+  check_wide_card()
+  check_deep_card()
+}
