@@ -18,10 +18,6 @@ pub proof fn raising_never_lowers(before: Scorecard, after: Scorecard, pending: 
   claim every name in high.missed_minimums { low.missed_minimums.has(name) }
 
   outlook = Outlook { pending }
-  prove every name, entry in before.entries {
-    entry_is_at_most(entry, outlook, after.entries[name], outlook)
-  }
-
   lower = Run { entries: before.entries, outlook }
   higher = Run { entries: after.entries, outlook }
   runs_compare(
@@ -108,14 +104,8 @@ pub proof fn needed_points_are_safe(
 
   enough = now.points_needed(name, target, :zero) else never
   trial = now.with_points(name, enough.numerator)
-  prove enough.value() == integer(enough.numerator.value())
   prove now.reaches_with(name, enough.numerator, target, :zero) returns _
-  prove trial.entries.get(name)?.mark is some(:scored(tried)) and tried.value() == enough.value()
   prove has_same_outline(trial, later)
-  prove is_same_or_raised(trial.entries[name].mark, later.entries[name].mark)
-  prove every other: Text {
-    other == name or trial.entries.get(other) == now.entries.get(other)
-  }
 
   zero_is_the_worst(trial, later)
   prove trial.results(:zero).reaches(target)
@@ -184,7 +174,6 @@ pub proof fn excused_is_as_if_unlisted(
   }
 
   cards_agree(full, short, name, Outlook { pending })
-  prove listed.score?.value() == unlisted.score?.value()
   prove has_same_names(listed.missed_minimums, unlisted.missed_minimums)
   prove if listed.missed_minimums.first() is some(first) { unlisted.missed_minimums.has(first) }
   prove if unlisted.missed_minimums.first() is some(first) { listed.missed_minimums.has(first) }
@@ -259,14 +248,10 @@ pub proof fn excusal_keeps_the_points_needed(
 
   if listed is some(needed) {
     trials_agree(full, short, name, asked, needed.numerator, target, others)
-    prove full.reaches_with(asked, needed.numerator, target, others) returns true
-    prove short.reaches_with(asked, needed.numerator, target, others) returns true
-    prove unlisted is some(other) and other.value().at_most(needed.value())
   }
 
   if unlisted is some(needed) {
     trials_agree(full, short, name, asked, needed.numerator, target, others)
-    prove listed is some(other) and other.value().at_most(needed.value())
   }
 }
 

@@ -22,8 +22,6 @@ pub proof fn sum_is_not_negative(x: Rational, y: Rational) {
   require integer(0).at_most(x), integer(0).at_most(y)
 
   claim integer(0).at_most(x.plus(y))
-
-  sums_keep_order(integer(0), x, integer(0), y)
 }
 
 pub proof fn adding_never_lowers(x: Rational, extra: Rational) {
@@ -149,12 +147,10 @@ proof fn over_is_times_inverse(x: Rational, divisor: Rational) {
 
   inverse = integer(1).over(divisor)
   times_undoes_over(x, divisor)
-  times_undoes_over(integer(1), divisor)
   times_associates(divisor, inverse, x)
   times_commutes(integer(1), x)
   identities(x)
   times_keeps_order(divisor, x.over(divisor), inverse.times(x))
-  times_keeps_order(divisor, inverse.times(x), x.over(divisor))
 }
 
 // An amount that's shared out by weight gives the same to each unit of weight.
@@ -165,10 +161,8 @@ pub proof fn share_by_units(amount: Rational, weight: Rational, total: Rational)
   claim integer(0).at_most(amount.times(weight.over(total)))
 
   inverse = integer(1).over(total)
-  over_is_times_inverse(weight, total)
   over_is_times_inverse(amount, total)
   times_associates(amount, inverse, weight)
-  times_commutes(amount, inverse)
   identities(total)
   identities(amount)
   over_keeps_order(weight, total, integer(0))

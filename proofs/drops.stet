@@ -53,11 +53,12 @@ proof fn lowest_are_dropped(
   claim if has_no_options(parts) { selection.drops_just_the_lowest(parts, drop_lowest) } by {
     prove keeps_the_top(ranked, required)
     drops_leave_the_kept(parts, required, parts.size)
+
+    // If the drops would take every part, the best one is put back.
     if not required.has(true) and ranked.size > 0 {
       one_more_kept(parts, required, ranked[0].index, parts.size)
     }
 
-    prove keeps_the_top(ranked, kept)
     prove drops_used(parts, kept, parts.size)
       == min(drop_lowest, max(parts.count(part => part.must_count()) - 1, 0))
   }
@@ -90,8 +91,6 @@ pub proof fn same_parts_give_same_drops(
     stays_kept(drop_lowest, b, from_b, a, from_a, i)
   }
 
-  prove from_a.is_kept == from_b.is_kept
-
   totals_agree(a, b, from_a.is_kept, a.size)
 }
 
@@ -109,7 +108,6 @@ proof fn stays_kept(
   claim if from_a.is_kept[index] { from_b.is_kept[index] }
 
   unfold from_a.drops_just_the_lowest(a, drop_lowest)
-  unfold from_b.drops_just_the_lowest(b, drop_lowest)
 
   // Otherwise `from_b` would drop this part and all that `from_a` drops, which is one too many.
   if from_a.is_kept[index] and not from_b.is_kept[index] {

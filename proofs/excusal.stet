@@ -134,8 +134,6 @@ proof fn categories_agree(a_group: Category, a: Rollup, b_group: Category, b: Ro
 
   claim a.part.agrees_with(b.part) and a.selection.mean_value() == b.selection.mean_value()
 
-  unfold follows_category_rules(a_group, a)
-  unfold follows_category_rules(b_group, b)
   mean.same_parts_give_same_mean(
     a_group.drop_lowest,
     parts_of(a),

@@ -27,6 +27,7 @@ proof fn stays_reported(node: Node, rollup: Rollup, fewer: Map<Text, Line>, more
 
   claim is_reported(node, rollup, more)
 
+  // The node's own line is still there, and so by induction are those below it.
   if node.kind is :category(group) {
     children_stay_reported(group.children, rollup.children, fewer, more, group.children.size)
   }

@@ -95,8 +95,6 @@ proof fn score_is_at_least(parts: [Part], kept: [Bool], level: Rational, end: In
 
   claim total_weight(parts, kept, end).times(level).at_most(total_score(parts, kept, end))
 
-  rational.identities(level)
-  rational.times_commutes(level, integer(0))
   if end > 0 { score_is_at_least(parts, kept, level, end - 1) }
   if end > 0 and kept[end - 1] {
     earlier = total_weight(parts, kept, end - 1)

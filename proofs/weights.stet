@@ -18,12 +18,11 @@ proof fn weight_is_handed_down(node: Node, run: Run, rollup: Rollup, lines: Map<
     children_share_weight(group.children, run, rollup, lines[node.name], lines, size)
     item_weights_join(lines, [node.name], names_among(group.children, size))
     mean.weight_is_positive(parts_of(rollup), rollup.selection.is_kept, size)
-    rational.identities(own.over(total))
     if total.is_positive() {
       rational.times_undoes_over(own, total)
       rational.times_commutes(total, own.over(total))
     } else {
-      prove rollup.part.score is none by { unfold follows_category_rules(group, rollup) }
+      prove rollup.part.score is none
     }
   }
 }
@@ -113,7 +112,6 @@ proof fn drops_are_exact(node: Node, run: Run, rollup: Rollup) {
       drops_are_exact(group.children[i], run, rollup.children[i])
     }
 
-    unfold follows_category_rules(group, rollup)
     unfold records_drops_and_cap(group, rollup)
   }
 }
