@@ -9,16 +9,20 @@
 
 ## Rules that must always hold
 1. Raising an item's score never lowers the score of any category above it.
-2. An excused item gives the same result as one that was never listed.
+2. An excused item gives the same result as one that was never listed. That covers the scores, the
+   missed minimums, the other lines, the range and the points needed.
 3. However the pending items turn out, the final score lies within the reported range.
 4. Nothing is rounded before display.
 5. The points that I'm told I need do reach my target, and no lower whole score does.
 6. The effective weights of the items add up to the whole.
+7. Full marks are never refused, whatever an item is out of.
 
 ## Other rules
 - A category never drops its last child, however many it's told to drop.
 - Children are dropped by score and not by points, and of two that tie, the later one goes. A child
   that's dropped can be a category.
+- Only the child that a category drops is flagged as dropped, and not what's inside it. A child with
+  no score or a weight of 0 uses up no drop, and is never flagged.
 - A category that drops is refused unless all its children have equal weights.
 - A category in which nothing counts has no score and no minimum to meet, and its weight goes to its
   siblings.

@@ -55,26 +55,54 @@ A bad description or mark fails with a `Problem`, which names the item or catego
 finer rules.
 
 ## What's proved
-These hold for every tree and all marks, whenever the calls return.
-- Raising an item's points lowers no category's score, and misses no minimum that was met.
-- An excused item gives the same final score as one that was never listed.
-- However the pending items are scored or excused, any final score lies within the range. It then
-  misses every minimum that was reported lost, and none that wasn't at risk.
-- Nothing is rounded: each score is the exact weighted mean of the best choice of children that its
-  drops allow, held to its cap.
+These hold for every tree and all marks, whenever the calls return. Nothing proves that a call never
+panics, and a very deep tree does (see Size).
+
+**Building and marking**
+- A description is accepted exactly when its names are unique, each `out_of` is above 0, no other
+  number is negative, and a category that drops has children of equal weight.
+- A new card holds just what was described, with every item pending. An item can earn from 0 to
+  exactly `out_of` plus `bonus`.
+- A mark is accepted exactly when the item exists and can earn it. It's stored as given, and changes
+  no other mark. A refused one changes nothing.
+
+**Results** (parts/rules.stet and parts/line_rules.stet)
+- A category drops its lowest children that count, the later of two that tie, and as many as it's told
+  to short of the last.
+- Nothing is rounded: an item's score is exactly its points over `out_of`, and a category's is the exact
+  weighted mean of the children that it keeps, held to its cap.
+- Every item and category has one line, in the order described, with its score and depth. It's flagged
+  as dropped exactly when its own category dropped it, and as capped exactly when its cap lowered it.
+- A kept child's effective weight is its parent's, times its share of the kept children's weights. Any
+  other child's is 0. None is negative, and the items' add up to 1, or to 0 if there's no final score.
 - A whole score for a pending item reaches the target exactly when it's at least `points_needed`,
   with the other pending items as assumed. If that's none, no whole score does.
-- A mark is accepted exactly when the item exists and can earn it. A refused one changes nothing.
 
-The first three are stated in parts/guarantees.stet. The proofs rely on two facts about Stet's
-libraries that are checked on every call: a sort puts its list in order, and a gcd divides both numbers.
+**One card against another** (parts/guarantees.stet)
+- Raising an item's points lowers no category's score, and misses no minimum that was met.
+- An excused item gives the same final score, missed minimums, passes, other lines, range and points
+  needed as one that was never listed. The proof for the points needed also supposes that each card
+  can be scored, without a panic, with the other's answer.
+- However the pending items are scored or excused, any final score lies within the range. It then
+  misses every minimum that was reported lost, and none that wasn't at risk.
+- Scoring 0 on every pending item gives the range's worst score, and misses every minimum at risk. Once
+  nothing is pending, the worst and the best are the same.
+- With `others: :zero`, earning the points needed misses no minimum and gives no final score below the
+  target, however the other pending items are scored or excused.
+
+## What's checked at run time
+The proofs rely on two facts about Stet's libraries that are checked on every call: a sort puts its
+list in order and keeps the order of ties, and a gcd divides both numbers.
 
 ## What's only tested
-- Effective weights, that they add up to 1, and the flags for dropped and capped lines.
-- That an excused item leaves the other lines and the missed minimums as if it weren't listed.
-- That the range is no wider than what can really happen.
-- That a new card holds just what was described, and that bad descriptions are refused.
-- Parsing, printing and `==` of fractions.
+- That the range's best score can really be had while items are pending, and that every minimum which
+  can't be met is reported lost.
+- That a list of minimums names each once, in the order described. The proofs cover which are in it.
+- That the items' scores times their effective weights add up to the final score, unless a cap lowers it.
+- The reason and the name in a `Problem`, and the default arguments.
+- Parsing and printing fractions, and that `==` holds between fractions of equal value. The proofs
+  compare scores by value, but the test for equal weights uses `==`.
+- The widest and deepest cards below, which test/large.stet runs. The timings were measured by hand.
 
 ## Size
 There are no built-in limits. `results` takes about 0.3 ms for 100 items and 0.5 s for 100,000, and
