@@ -1,6 +1,7 @@
 // Scores the widest and the deepest cards that README.md says will work.
 
 import scorecard { Scorecard, category, item }
+import tasks
 import scorecard/fraction { percent, whole }
 
 fn check_wide_card() {
@@ -11,6 +12,20 @@ fn check_wide_card() {
 
   // The scores from 5 to 9 are kept.
   if card.results(pending: :zero).score != percent(70) { panic("the wide card's score is wrong") }
+}
+
+// Each item is out of a different number, so the exact score has tens of thousands of digits.
+fn check_card_of_mixed_scales() {
+  count = 100_000
+  items = List.filled_by(count, i => item("{i}", out_of: 1000 + i))
+  var card = Scorecard(category("All", items))
+  for i in 0..count { card.score("{i}", i % 1000) }
+
+  limits = tasks.Limits { cpu: :total(30s) }
+  score = tasks.isolated(limits, f: () => card.results(pending: :zero).score)
+  if score?.to_fixed(20) != "0.02225225096751939786" {
+    panic("the score of the card with mixed scales is wrong")
+  }
 }
 
 fn check_deep_card() {
@@ -26,5 +41,6 @@ fn check_deep_card() {
 
 fn main() {
   check_wide_card()
+  check_card_of_mixed_scales()
   check_deep_card()
 }
