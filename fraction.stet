@@ -5,7 +5,8 @@ pub module
 import big { Integer }
 import ./rational { Rational, integer, quotient }
 
-// It's kept in lowest terms, so `==` compares values.
+// It's kept in lowest terms, so `==` compares values. The gcd of two long numbers is slow, so `add`
+// and `mul` rely on those lowest terms, and only look for the factors that can still cancel.
 pub type Fraction { pub readonly numerator: Integer, pub readonly denominator: Integer }
   claim @denominator.value() > 0
 
@@ -69,9 +70,21 @@ pub fn Fraction.from_integer(take number: Integer) -> Fraction {
 pub fn Fraction.add(self, other: Fraction) -> Fraction {
   claim result.value() == @value().plus(other.value())
 
-  proof rational.add_quotients(@top(), @bottom(), other.top(), other.bottom())
-  numerator = @numerator.mul(other.denominator).add(other.numerator.mul(@denominator))
-  reduced(numerator, @denominator.mul(other.denominator))
+  // Only what the denominators have in common can cancel from the sum.
+  common = common_factor(@denominator, other.denominator)
+  own_rest = without_factor(@denominator, common)
+  other_rest = without_factor(other.denominator, common)
+  sum = reduced(@numerator.mul(other_rest).add(other.numerator.mul(own_rest)), common)
+  proof rational.add_over_common_factor(
+    @top(),
+    own_rest.value(),
+    other.top(),
+    other_rest.value(),
+    common.value(),
+    sum.top(),
+    sum.bottom(),
+  )
+  Fraction { numerator: sum.numerator, denominator: sum.denominator.mul(own_rest).mul(other_rest) }
 }
 
 pub fn Fraction.sub(self, other: Fraction) -> Fraction {
@@ -84,8 +97,16 @@ pub fn Fraction.sub(self, other: Fraction) -> Fraction {
 pub fn Fraction.mul(self, other: Fraction) -> Fraction {
   claim result.value() == @value().times(other.value())
 
+  // A numerator can only cancel with the other fraction's denominator.
+  a = reduced(@numerator, other.denominator)
+  b = reduced(other.numerator, @denominator)
   proof rational.multiply_quotients(@top(), @bottom(), other.top(), other.bottom())
-  reduced(@numerator.mul(other.numerator), @denominator.mul(other.denominator))
+  proof rational.multiply_quotients(@top(), other.bottom(), other.top(), @bottom())
+  proof rational.multiply_quotients(a.top(), a.bottom(), b.top(), b.bottom())
+  Fraction {
+    numerator: a.numerator.mul(b.numerator),
+    denominator: a.denominator.mul(b.denominator),
+  }
 }
 
 pub fn Fraction.div(self, divisor: Fraction) -> Fraction {
@@ -94,8 +115,13 @@ pub fn Fraction.div(self, divisor: Fraction) -> Fraction {
   claim result.value() == @value().over(divisor.value())
 
   proof rational.divide_quotients(@top(), @bottom(), divisor.top(), divisor.bottom())
-  numerator = @numerator.mul(divisor.denominator).mul_int(divisor.sign())
-  reduced(numerator, @denominator.mul(divisor.numerator.abs()))
+  inverse = Fraction {
+    numerator: divisor.denominator.mul_int(divisor.sign()),
+    denominator: divisor.numerator.abs(),
+  }
+
+  proof rational.multiply_quotients(@top(), @bottom(), inverse.top(), inverse.bottom())
+  @mul(inverse)
 }
 
 // Returns -1, 0 or 1.
@@ -133,12 +159,14 @@ fn reduced(numerator: Integer, denominator: Integer) -> Fraction {
 
   claim result.value() == quotient(numerator.value(), denominator.value())
 
-  common = numerator.magnitude.gcd(denominator.magnitude).to_integer()
+  common = common_factor(numerator, denominator)
   top = without_factor(numerator, common)
   bottom = without_factor(denominator, common)
   proof rational.cross_multiply(top.value(), bottom.value(), numerator.value(), denominator.value())
   Fraction { numerator: top, denominator: bottom }
 }
+
+fn common_factor(a: Integer, b: Integer) -> Integer { a.magnitude.gcd(b.magnitude).to_integer() }
 
 // big's `gcd` isn't proved, so this checks that the factor really is one.
 fn without_factor(number: Integer, factor: Integer) -> Integer {

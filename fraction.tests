@@ -33,6 +33,38 @@ test "a common factor beyond an Int cancels, so `==` still compares values" (
   expect whole(a).mul(factor).div(whole(b).mul(factor)) == ratio(a, b)
 }
 
+// Products of these often share factors, some of them beyond an Int.
+type Factor = two | three | ten | large
+data Product { factors: List<Factor> } where factors.size <= 5
+type Sign = Int where -1 <= it <= 1
+
+fn Product.integer(self) -> Integer {
+  var product = Integer.from_int(1)
+  for factor in @factors {
+    product = product.mul_int([2, 3, 10, Int.max_value()][Int(factor)])
+  }
+
+  product
+}
+
+fn Fraction.is_in_lowest_terms(self) -> Bool {
+  @numerator.magnitude.gcd(@denominator.magnitude).to_u64() == 1
+}
+
+test "every answer is in lowest terms, whichever parts share factors" (
+  a: Product,
+  b: Product,
+  c: Product,
+  d: Product,
+  sign: Sign,
+) {
+  left = reduced(a.integer().mul_int(sign), b.integer())
+  right = reduced(c.integer().mul_int(each(-1, 1)), d.integer())
+  expect left.add(right).is_in_lowest_terms() and left.sub(right).is_in_lowest_terms()
+  expect left.mul(right).is_in_lowest_terms() and left.div(right).is_in_lowest_terms()
+  expect left.add(right).sub(right) == left and left.sub(left) == whole(0)
+}
+
 test "a long decimal is read and shown without losing a digit" {
   text = "-123456789012345678901234567890.000000000000000000000000000001"
   number = Fraction.parse(text) else panic("it's a decimal")

@@ -55,6 +55,27 @@ pub proof fn add_quotients(a: Int, b: Int, c: Int, d: Int) {
   cross_multiply(x.top * y.bottom + y.top * x.bottom, x.bottom * y.bottom, a * d + c * b, b * d)
 }
 
+// The two quotients have `common` in their denominators, and `top / bottom` is their sum times the
+// rest of both denominators.
+pub proof fn add_over_common_factor(
+  a: Int,
+  b: Int,
+  c: Int,
+  d: Int,
+  common: Int,
+  top: Int,
+  bottom: Int,
+) {
+  require b > 0, d > 0, common > 0, bottom > 0
+  require quotient(top, bottom) == quotient(a * d + c * b, common)
+  claim quotient(a, b * common).plus(quotient(c, d * common)) == quotient(top, bottom * b * d)
+
+  add_quotients(a, b * common, c, d * common)
+  factor_cancels(a * d + c * b, common * b * d, common)
+  multiply_quotients(a * d + c * b, common, 1, b * d)
+  multiply_quotients(top, bottom, 1, b * d)
+}
+
 pub proof fn multiply_quotients(a: Int, b: Int, c: Int, d: Int) {
   require b > 0, d > 0
   claim quotient(a, b).times(quotient(c, d)) == quotient(a * c, b * d)
