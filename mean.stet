@@ -16,8 +16,8 @@ pub fn Part.is_required(self) -> Bool { @counts() and not @is_optional }
 // The parts that are kept, with the totals of their weights and of their weighted scores.
 pub data Selection { is_kept: List<Bool>, weight: Fraction, weighted_score: Fraction }
 
-pub fn Selection.none_of(part_count: Size) -> Selection {
-  Selection { is_kept: List.filled(part_count, false), weight: whole(0), weighted_score: whole(0) }
+pub fn Selection.empty() -> Selection {
+  Selection { is_kept: [], weight: whole(0), weighted_score: whole(0) }
 }
 
 // Returns none if no part is kept.
@@ -97,28 +97,71 @@ fn keep_required(parts: [Part], ranked: [Candidate], drop_lowest: Int) -> Select
   claim keeps_best_required(parts, ranked, result.is_kept)
   claim uses_every_drop(parts, drop_lowest, result.is_kept)
 
-  var selection = Selection.none_of(parts.size)
+  var is_kept = List.filled(parts.size, false)
   var left_out = parts.count(part => part.is_required())
-  proof nothing_kept(parts, selection.is_kept, parts.size)
+  proof nothing_kept(parts, is_kept, parts.size)
   for rank, candidate in ranked {
-    invariant selection.adds_up(parts)
-    invariant keeps_best_required(parts, ranked, selection.is_kept)
-    invariant left_out == drops_used(parts, selection.is_kept, parts.size)
-    invariant left_out >= drop_lowest or not selection.is_kept.has(true)
-    invariant every later in rank..ranked.size { not selection.is_kept[ranked[later].index] }
-    invariant left_out <= drop_lowest or every earlier in 0..rank {
-      not is_dropped(parts, selection.is_kept, ranked[earlier].index)
-    }
+    invariant keeps_best_required(parts, ranked, is_kept)
+    invariant left_out == drops_used(parts, is_kept, parts.size)
+    invariant left_out >= drop_lowest or not is_kept.has(true)
+    invariant every later in rank..ranked.size { not is_kept[ranked[later].index] }
+    invariant left_out <= drop_lowest
+      or every earlier in 0..rank { not is_dropped(parts, is_kept, ranked[earlier].index) }
 
     if left_out > drop_lowest and parts[candidate.index].is_required() {
-      proof one_more_kept(parts, selection.is_kept, candidate.index, parts.size)
-      selection.keep(candidate)
+      proof one_more_kept(parts, is_kept, candidate.index, parts.size)
+      is_kept[candidate.index] = true
       left_out -= 1
     }
   }
 
-  proof no_drops_used(parts, selection.is_kept, parts.size)
-  selection
+  proof no_drops_used(parts, is_kept, parts.size)
+  totals = add_up(parts, is_kept, 0, parts.size)
+  proof rational.identities(totals.weight.value())
+  proof rational.identities(totals.weighted_score.value())
+  Selection { is_kept, weight: totals.weight, weighted_score: totals.weighted_score }
+}
+
+data Totals { weight: Fraction, weighted_score: Fraction }
+
+// Adds up the kept parts from `start` to `end`. An exact total gets longer with each new
+// denominator, so this adds by halves, which leaves only a few of the sums long.
+fn add_up(parts: [Part], is_kept: [Bool], start: Size, end: Size) -> Totals {
+  proved require start <= end <= parts.size and keeps_only_counted(parts, is_kept)
+  decreases end - start
+
+  claim total_weight(parts, is_kept, end)
+    == total_weight(parts, is_kept, start).plus(result.weight.value())
+  claim total_score(parts, is_kept, end)
+    == total_score(parts, is_kept, start).plus(result.weighted_score.value())
+
+  spec weight_before = total_weight(parts, is_kept, start)
+  spec score_before = total_score(parts, is_kept, start)
+  if end - start > 1 {
+    middle = (start + end) / 2
+    left = add_up(parts, is_kept, start, middle)
+    right = add_up(parts, is_kept, middle, end)
+    proof rational.plus_associates(weight_before, left.weight.value(), right.weight.value())
+    proof rational.plus_associates(
+      score_before,
+      left.weighted_score.value(),
+      right.weighted_score.value(),
+    )
+    return Totals {
+      weight: left.weight.add(right.weight),
+      weighted_score: left.weighted_score.add(right.weighted_score),
+    }
+  }
+
+  if start < end and is_kept[start] {
+    part = parts[start]
+    score = part.score else panic("a part that's kept has a score")
+    return Totals { weight: part.weight, weighted_score: part.weight.mul(score) }
+  }
+
+  proof rational.identities(weight_before)
+  proof rational.identities(score_before)
+  Totals { weight: whole(0), weighted_score: whole(0) }
 }
 
 // Also keeps each other part that raises the mean, or is the first to give it a value.
@@ -136,11 +179,14 @@ fn Selection.keep_helpful(edit self, parts: [Part], ranked: [Candidate]) {
 
     proof weight_is_positive(parts, @is_kept, parts.size)
     proof mean_is_at_least(parts, @is_kept, candidate.score.value())
-    if not @is_kept[candidate.index] and @is_improved_by(candidate.score) {
-      proof one_more_kept(parts, @is_kept, candidate.index, parts.size)
-      proof mean_moves_toward(parts, @is_kept, candidate.index)
-      @keep(candidate)
-    }
+    if @is_kept[candidate.index] { continue }
+
+    // Those that come after it score no higher, so they wouldn't help either.
+    if not @is_improved_by(candidate.score) { return }
+
+    proof one_more_kept(parts, @is_kept, candidate.index, parts.size)
+    proof mean_moves_toward(parts, @is_kept, candidate.index)
+    @keep(candidate)
   }
 }
 

@@ -32,7 +32,7 @@ fn item_rollup(node: Node, entry: Entry, outlook: Outlook) -> Rollup {
 
   is_optional = outlook.may_excuse and entry.mark is :pending
   part = Part { weight: node.weight, score: entry.score(outlook.pending), is_optional }
-  Rollup { part, is_capped: false, selection: Selection.none_of(0), children: [] }
+  Rollup { part, is_capped: false, selection: Selection.empty(), children: [] }
 }
 
 fn category_rollup(node: Node, group: Category, take children: List<Rollup>) -> Rollup {
