@@ -99,8 +99,8 @@ fn keep_required(parts: [Part], ranked: [Candidate], drop_lowest: Int) -> Select
 
   var is_kept = List.filled(parts.size, false)
   var left_out = parts.count(part => part.is_required())
-  proof nothing_kept(parts, is_kept, parts.size)
   for rank, candidate in ranked {
+    // The best are kept first, until only as many as may be dropped are left.
     invariant keeps_best_required(parts, ranked, is_kept)
     invariant left_out == drops_used(parts, is_kept, parts.size)
     invariant left_out >= drop_lowest or not is_kept.has(true)

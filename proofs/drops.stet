@@ -107,8 +107,6 @@ proof fn stays_kept(
 
   claim if from_a.is_kept[index] { from_b.is_kept[index] }
 
-  unfold from_a.drops_just_the_lowest(a, drop_lowest)
-
   // Otherwise `from_b` would drop this part and all that `from_a` drops, which is one too many.
   if from_a.is_kept[index] and not from_b.is_kept[index] {
     one_more_kept(b, from_b.is_kept, index, b.size)

@@ -125,7 +125,6 @@ pub proof fn identities(x: Rational) {
   claim x.minus(x) == integer(0)
 
   is_quotient(x)
-  plus_commutes(x, integer(0))
   add_quotients(x.top, x.bottom, 0, 1)
   multiply_quotients(x.top, x.bottom, 1, 1)
   cross_multiply(0, x.bottom, 0, 1)

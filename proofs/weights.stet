@@ -20,7 +20,6 @@ proof fn weight_is_handed_down(node: Node, run: Run, rollup: Rollup, lines: Map<
     mean.weight_is_positive(parts_of(rollup), rollup.selection.is_kept, size)
     if total.is_positive() {
       rational.times_undoes_over(own, total)
-      rational.times_commutes(total, own.over(total))
     } else {
       prove rollup.part.score is none
     }
@@ -111,7 +110,5 @@ proof fn drops_are_exact(node: Node, run: Run, rollup: Rollup) {
     } by {
       drops_are_exact(group.children[i], run, rollup.children[i])
     }
-
-    unfold records_drops_and_cap(group, rollup)
   }
 }
