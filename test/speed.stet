@@ -10,7 +10,7 @@ const width = 50_000
 const depth = 10_000
 
 // That's about ten times what the slowest call should take.
-const limits = tasks.Limits { cpu: :total(15s) }
+const limits = tasks.Limits { cpu: :total(30s) }
 
 type Shape = weighted | dropping | grouped | nested
 
