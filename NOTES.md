@@ -6,6 +6,16 @@
   category instead.
 - **Can a pending item "turn out" excused?** Here it can, so the range covers that too. With a cap or
   bonus points, being excused can beat full marks, and then the best result assumes the excusal.
+- **What should the points needed assume of the other pending items?** By default they score 0, so the
+  answer is safe. But while an exam with a minimum is pending, every other item's answer is none, even
+  for a target of 10%. Their own minimums could be assumed met instead.
+- **Do full marks count as a whole score?** Here they don't if they're fractional. An item out of 7.5
+  gets none for a target of 95%, though 7.5 reaches it. The answer could be 7.5 instead.
+- **Should a minimum that can't be met be refused?** Here it's accepted, as with `whole(40)` for
+  `percent(40)`, or a minimum above its category's cap. While an excusal could still avoid it, the range
+  calls it at risk and not lost, and the best score may be one that misses it.
+- **Should depth be limited?** Here it isn't, and a tree of 100,000 levels panics. A limit would make
+  that a `Problem`, but the spec gives none.
 
 ## Rules that must always hold
 1. Raising an item's score never lowers the score of any category above it.

@@ -46,13 +46,17 @@ demo/main.stet is a longer example, which prints a whole table.
 | `card.results(pending)` | Gives the final `score`, the `missed_minimums`, and `lines[name]` with each category's and item's `score` and `effective_weight`. Pending items are `:left_out`, `:zero` or at their `:maximum`. |
 | `results.reaches(target)` | Says whether the score is at least the target **and every minimum is met**. A missed minimum lowers no score, so decide passes with this. |
 | `card.range()` | Gives the `worst` and `best` final scores, the `minimums_at_risk` and the `minimums_lost`. |
-| `card.points_needed(name, target, others: :zero)` | Gives the lowest whole points that reach the target, or none if it's out of reach. |
+| `card.points_needed(name, target, others: :zero)` | Gives the lowest whole points that reach the target, with the other pending items as `others` says, or none if no whole points do. |
+
+A `points_needed` of none doesn't always mean that the target is out of reach. By default the other
+pending items score 0, so it's none whenever that misses a minimum. A target may also need the last
+half point of an item out of 7.5, or an excusal. No final score can be above `range().best`.
 
 Make a Fraction with `percent(40)`, `ratio(2, 3)`, `whole(7)` or `Fraction.parse("7.5")`, and show it
 with `to_percent` or `to_fixed`. `out_of` and `points` can be plain Ints too. Weights are relative to
 their siblings', and needn't add up to anything. In scores, caps, minimums and targets, 1 is 100%.
-A bad description or mark fails with a `Problem`, which names the item or category. NOTES.md has the
-finer rules.
+A bad description or mark fails with a `Problem`, which names the item or category. Dividing by 0, as
+in `ratio(1, 0)`, panics. NOTES.md has the finer rules.
 
 ## What's proved
 These hold for every tree and all marks, whenever the calls return. Nothing proves that a call never
@@ -87,8 +91,9 @@ panics, and a very deep tree does (see Size).
   misses every minimum that was reported lost, and none that wasn't at risk.
 - Scoring 0 on every pending item gives the range's worst score, and misses every minimum at risk. Once
   nothing is pending, the worst and the best are the same.
-- With `others: :zero`, earning the points needed misses no minimum and gives no final score below the
-  target, however the other pending items are scored or excused.
+- With `others: :zero`, earning the points needed misses no minimum, and any final score is at least
+  the target, however the other pending items are scored or excused. If all that counts is excused,
+  there's no final score, and no target is reached.
 
 ## What's checked at run time
 The proofs rely on two facts about Stet's libraries that are checked on every call: a sort puts its
@@ -102,9 +107,18 @@ list in order and keeps the order of ties, and a gcd divides both numbers.
 - The reason and the name in a `Problem`, and the default arguments.
 - Parsing and printing fractions, and that `==` holds between fractions of equal value. The proofs
   compare scores by value, but the test for equal weights uses `==`.
-- The widest and deepest cards below, which test/large.stet runs. The timings were measured by hand.
+- The widest and deepest cards below, which test/large.stet runs, and that large cards with long
+  fractions take seconds, which test/speed.stet checks. The timings were measured by hand.
 
 ## Size
 There are no built-in limits. `results` takes about 0.3 ms for 100 items and 0.5 s for 100,000, and
-`points_needed` calls it about once for each binary digit of the item's points. Nesting uses the stack: in a
-native build 10,000 levels work and 100,000 panic, so limit the depth of trees from untrusted input.
+`points_needed` calls it about once for each binary digit of the item's points.
+
+Each new denominator makes the exact scores longer, and two things then cost more:
+- `range` does a long sum for each pending item. With 100,000 items that are out of different amounts
+  up to ten million, and half of them pending, it takes about 10 s.
+- Weights with many different denominators make every effective weight long. With 20,000 such items,
+  half of them pending, `results` takes about 1 s and `range` 10 s. Whole weights avoid that.
+
+Nesting uses the stack: in a native build 10,000 levels work and 100,000 panic, so limit the depth of
+trees from untrusted input.

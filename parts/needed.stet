@@ -4,7 +4,8 @@ part of scorecard
 
 // Returns the lowest whole number of points on a pending item with which the results reach `target`
 // and meet every minimum, or none if no whole number that it can earn is enough. By default the
-// other pending items count as zero, so the answer is enough whatever they score.
+// other pending items count as zero, so the answer is enough whatever they score, and none doesn't
+// mean that the target is out of reach.
 pub fn Scorecard.points_needed(
   self,
   name: Str,
