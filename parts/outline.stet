@@ -4,6 +4,7 @@ part of scorecard
 
 // An item or a category.
 pub type Node { name: Text, weight: Fraction, minimum: Fraction?, kind: Kind }
+  claim not is_above(@minimum, integer(1))
 
 type Kind = item(Scale) | category(Category)
 
@@ -20,7 +21,7 @@ type Category { children: List<Node>, drop_lowest: Int, cap: Fraction? }
 
 // Describes something that gets a mark. Its score is its points divided by `out_of`, and it can
 // earn up to `bonus` points beyond that. A weight is relative to those of the node's siblings.
-// A minimum is a score, such as `percent(40)`, and not a number of points.
+// A minimum is a score, such as `percent(40)`, and not a number of points. It can't be above 100%.
 pub fn item(
   name: Str,
   out_of: any Amount,
@@ -32,7 +33,8 @@ pub fn item(
 
   claim succeeds
     == (full_marks.is_positive()
-      and not (is_negative(weight) or is_negative(bonus) or is_negative(minimum)))
+      and not (is_negative(weight) or is_negative(bonus) or is_negative(minimum))
+      and not is_above(minimum, integer(1)))
   claim if succeeds {
     result.has_heading(name, weight, minimum)
       and result.kind is :item(made)
@@ -64,7 +66,8 @@ pub fn category(
 
   claim succeeds
     == ((drop_lowest == 0 or (drop_lowest > 0 and is_even))
-      and not (is_negative(weight) or is_negative(cap) or is_negative(minimum)))
+      and not (is_negative(weight) or is_negative(cap) or is_negative(minimum))
+      and not is_above(minimum, integer(1)))
   claim if succeeds {
     result.has_heading(name, weight, minimum)
       and result.kind is :category(made)
@@ -87,8 +90,9 @@ pub fn category(
 
 fn checked_node(name: Str, take weight: Fraction, minimum: Fraction?, take kind: Kind) -> Node {
   if weight.sign() < 0 { fail Problem { name, reason: :negative_weight } }
-  if minimum is some(least) and least.sign() < 0 {
-    fail Problem { name, reason: :negative_minimum }
+  if minimum is some(least) {
+    if least.sign() < 0 { fail Problem { name, reason: :negative_minimum } }
+    if whole(1).is_below(least) { fail Problem { name, reason: :minimum_above_full_marks } }
   }
 
   Node { name, weight, minimum, kind }
@@ -100,6 +104,10 @@ spec fn Node.has_heading(self, name: Str, weight: Fraction, minimum: Fraction?) 
 
 spec fn is_negative(number: Fraction?) -> Bool {
   number is some(given) and not integer(0).at_most(given.value())
+}
+
+spec fn is_above(number: Fraction?, limit: Rational?) -> Bool {
+  number is some(given) and limit is some(most) and not given.value().at_most(most)
 }
 
 spec fn has_unique_names(root: Node) -> Bool {

@@ -47,3 +47,19 @@ test "what's excused has no minimum to meet" {
 test "no target is reached without a score" {
   expect not inspection().results(pending: :left_out).reaches(percent(0))
 }
+
+test "a pass mark of 40 out of 80 is a minimum of 50%" {
+  var card = Scorecard(item("Exam", out_of: 80, minimum: percent(50)))
+  card.score("Exam", 40)
+  expect card.results(pending: :zero).missed_minimums == []
+  card.score("Exam", ratio(79, 2))
+  expect card.results(pending: :zero).missed_minimums == ["Exam"]
+}
+
+test "caps, scores and targets can be above 100%, beside a minimum of 100%" {
+  essay = item("Essay", out_of: 10, bonus: whole(2))
+  card = Scorecard(category("Course", [essay], cap: percent(115), minimum: percent(100)))
+  expect card.range()?.worst == percent(0) and card.range()?.best == percent(115)
+  expect card.points_needed("Essay", percent(110)) == whole(11)
+  expect card.points_needed("Essay", percent(50)) == whole(10)
+}

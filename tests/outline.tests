@@ -1,5 +1,5 @@
 import scorecard { Problem, category, item }
-import scorecard/fraction { percent, ratio, whole }
+import scorecard/fraction { Fraction, percent, ratio, whole }
 
 test "an item's numbers are checked" {
   expect item("a", out_of: each(0, -1)) fails Problem { name: "a", reason: :out_of_not_positive }
@@ -29,6 +29,55 @@ test "a category's numbers are checked" {
   }
 }
 
+test "an item's minimum can't be above 100%, whatever its weight or bonus" {
+  expect item("Exam", out_of: 80, minimum: whole(40)) fails Problem {
+    name: "Exam",
+    reason: :minimum_above_full_marks,
+  }
+
+  expect item("License", out_of: 1, weight: whole(0), minimum: percent(100)) succeeds
+  expect item(
+    "License",
+    out_of: 1,
+    weight: whole(0),
+    minimum: ratio(100_001, 100_000),
+  ) fails Problem { name: "License", reason: :minimum_above_full_marks }
+
+  expect item("Essay", out_of: 10, bonus: whole(2), minimum: percent(110)) fails Problem {
+    name: "Essay",
+    reason: :minimum_above_full_marks,
+  }
+}
+
+test "a category's minimum can't be above 100%, whatever its weight or cap" {
+  cap: Fraction? = each(none, percent(120), percent(80))
+  expect category(
+    "c",
+    [],
+    weight: whole(each(0, 1)),
+    cap: cap,
+    minimum: percent(110),
+  ) fails Problem { name: "c", reason: :minimum_above_full_marks }
+}
+
+test "an item's other faults come before a minimum that's too high" {
+  high = percent(110)
+  expect item("a", out_of: 0, minimum: high) fails Problem {
+    name: "a",
+    reason: :out_of_not_positive,
+  }
+
+  expect item("a", out_of: 1, bonus: whole(-1), minimum: high) fails Problem {
+    name: "a",
+    reason: :negative_bonus,
+  }
+
+  expect item("a", out_of: 1, weight: whole(-1), minimum: high) fails Problem {
+    name: "a",
+    reason: :negative_weight,
+  }
+}
+
 test "only equally weighted children can be dropped" {
   light = item("light", out_of: 10)
   heavy = item("heavy", out_of: 10, weight: whole(2))
@@ -47,4 +96,6 @@ test "only equally weighted children can be dropped" {
 test "a problem says what it's about" {
   problem = Problem { name: "Labs", reason: :negative_cap }
   expect "{problem}" == `"Labs" has a negative cap`
+  too_high = Problem { name: "Exam", reason: :minimum_above_full_marks }
+  expect "{too_high}" == `"Exam" has a minimum above 100%`
 }

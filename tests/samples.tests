@@ -50,7 +50,7 @@ pub fn Recipe.sample(self) -> Sample {
       }
     }
 
-    least = if @has_minimums { quarters(minimum) } else { none }
+    least = if @has_minimums { minimum_of(minimum) } else { none }
     nodes.push(Sample { name: "n{index}", weight: weight_of(weight), minimum: least, shape })
   }
 
@@ -62,6 +62,9 @@ pub fn Recipe.sample(self) -> Sample {
 fn weight_of(drawn: Small) -> Fraction { ratio([2, 3, 10, 0][drawn], 2) }
 
 fn quarters(count: Quarters?) -> Fraction? { ratio(try count, 4) }
+
+// A minimum above 100% is refused, so no card has one.
+fn minimum_of(drawn: Quarters?) -> Fraction? { quarters(min(try drawn, 4)) }
 
 fn NewItem.shape(self) -> Shape {
   mark: Mark = match @mark {
