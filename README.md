@@ -58,6 +58,11 @@ their siblings', and needn't add up to anything. In scores, caps, minimums and t
 A bad description or mark fails with a `Problem`, which names the item or category. Dividing by 0, as
 in `ratio(1, 0)`, panics. NOTES.md has the finer rules.
 
+A minimum above 100%, such as `whole(40)` for a pass mark of 40 points, is refused. So is one above its
+category's own cap. Caps, scores and targets may be above 100%. Caps further down aren't looked at: a
+category with a minimum of 60% whose only child is capped at 50% is accepted, and full marks miss that
+minimum. The range calls it at risk, and not lost, while an excusal could still avoid it.
+
 ## What's proved
 These hold for every tree and all marks, whenever the calls return. Nothing proves that a call never
 panics, and a very deep tree does (see Size).

@@ -5,6 +5,7 @@ part of scorecard
 // An item or a category.
 pub type Node { name: Text, weight: Fraction, minimum: Fraction?, kind: Kind }
   claim not is_above(@minimum, integer(1))
+  claim if @kind is :category(group) { not is_above(@minimum, group.cap?.value()) }
 
 type Kind = item(Scale) | category(Category)
 
@@ -53,6 +54,7 @@ pub fn item(
 
 // Describes a group whose score is the weighted mean of its children's. It first drops its
 // `drop_lowest` worst children, though it always keeps one, and then holds the mean to `cap`.
+// Its minimum can't be above 100% or above `cap`. The caps further down aren't looked at.
 pub fn category(
   name: Str,
   take children: List<Node>,
@@ -67,7 +69,7 @@ pub fn category(
   claim succeeds
     == ((drop_lowest == 0 or (drop_lowest > 0 and is_even))
       and not (is_negative(weight) or is_negative(cap) or is_negative(minimum))
-      and not is_above(minimum, integer(1)))
+      and not (is_above(minimum, integer(1)) or is_above(minimum, cap?.value())))
   claim if succeeds {
     result.has_heading(name, weight, minimum)
       and result.kind is :category(made)
@@ -93,6 +95,9 @@ fn checked_node(name: Str, take weight: Fraction, minimum: Fraction?, take kind:
   if minimum is some(least) {
     if least.sign() < 0 { fail Problem { name, reason: :negative_minimum } }
     if whole(1).is_below(least) { fail Problem { name, reason: :minimum_above_full_marks } }
+    if kind is :category(group) and group.cap is some(cap) and cap.is_below(least) {
+      fail Problem { name, reason: :minimum_above_cap }
+    }
   }
 
   Node { name, weight, minimum, kind }

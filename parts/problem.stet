@@ -16,6 +16,7 @@ pub table Reason           | wording: Str {
   points_out_of_range      | "can't earn that number of points"
   not_pending              | "isn't pending"
   minimum_above_full_marks | "has a minimum above 100%"
+  minimum_above_cap        | "has a minimum above its cap"
 }
 
 pub Problem is Shown {

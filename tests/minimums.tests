@@ -63,3 +63,24 @@ test "caps, scores and targets can be above 100%, beside a minimum of 100%" {
   expect card.points_needed("Essay", percent(110)) == whole(11)
   expect card.points_needed("Essay", percent(50)) == whole(10)
 }
+
+test "a minimum that equals the cap can be met" {
+  audit = item("Audit", out_of: 10)
+  var card = Scorecard(category("Safety", [audit], cap: percent(80), minimum: percent(80)))
+  card.score("Audit", 10)
+  results = card.results(pending: :zero)
+  expect results.score == percent(80) and results.reaches(percent(80))
+}
+
+test "a minimum that a cap further down puts out of reach is accepted, and missed" {
+  resits = category("Resits", [item("Resit", out_of: 10)], cap: percent(50))
+  var card = Scorecard(category("Course", [resits], minimum: percent(60)))
+
+  // It isn't lost yet, since excusing the resit would leave no minimum to meet.
+  range = card.range() else panic("this card has a range")
+  expect range.minimums_at_risk == ["Course"] and range.minimums_lost == []
+
+  card.score("Resit", 10)
+  results = card.results(pending: :zero)
+  expect results.score == percent(50) and results.missed_minimums == ["Course"]
+}

@@ -1,4 +1,4 @@
-import scorecard { Problem, category, item }
+import scorecard { Node, Problem, category, item }
 import scorecard/fraction { Fraction, percent, ratio, whole }
 
 test "an item's numbers are checked" {
@@ -60,6 +60,19 @@ test "a category's minimum can't be above 100%, whatever its weight or cap" {
   ) fails Problem { name: "c", reason: :minimum_above_full_marks }
 }
 
+test "a category's minimum can't be above its cap, even if it's empty or weightless" {
+  children: List<Node> = each([], [item("Audit", out_of: 10)])
+  weight = whole(each(0, 1))
+  minimum = each(percent(90), ratio(80_001, 100_000))
+  expect category("Safety", children, weight, cap: percent(80), minimum: minimum) fails Problem {
+    name: "Safety",
+    reason: :minimum_above_cap,
+  }
+
+  expect category("Safety", children, weight, cap: percent(80), minimum: percent(80)) succeeds
+  expect category("Safety", children, weight, cap: percent(0), minimum: percent(0)) succeeds
+}
+
 test "an item's other faults come before a minimum that's too high" {
   high = percent(110)
   expect item("a", out_of: 0, minimum: high) fails Problem {
@@ -75,6 +88,31 @@ test "an item's other faults come before a minimum that's too high" {
   expect item("a", out_of: 1, weight: whole(-1), minimum: high) fails Problem {
     name: "a",
     reason: :negative_weight,
+  }
+}
+
+test "a category's other faults come before a minimum that's too high" {
+  cap = percent(80)
+  high = percent(each(90, 110))
+  expect category("c", [], weight: whole(-1), cap: cap, minimum: high) fails Problem {
+    name: "c",
+    reason: :negative_weight,
+  }
+
+  expect category("c", [], drop_lowest: -1, cap: cap, minimum: high) fails Problem {
+    name: "c",
+    reason: :negative_drop_count,
+  }
+
+  uneven = [item("light", out_of: 10), item("heavy", out_of: 10, weight: whole(2))]
+  expect category("c", uneven, drop_lowest: 1, cap: cap, minimum: high) fails Problem {
+    name: "c",
+    reason: :unequal_weights,
+  }
+
+  expect category("c", [], cap: percent(-10), minimum: percent(each(50, 110))) fails Problem {
+    name: "c",
+    reason: :negative_cap,
   }
 }
 
@@ -98,4 +136,6 @@ test "a problem says what it's about" {
   expect "{problem}" == `"Labs" has a negative cap`
   too_high = Problem { name: "Exam", reason: :minimum_above_full_marks }
   expect "{too_high}" == `"Exam" has a minimum above 100%`
+  above_cap = Problem { name: "Safety", reason: :minimum_above_cap }
+  expect "{above_cap}" == `"Safety" has a minimum above its cap`
 }

@@ -43,14 +43,14 @@ pub fn Recipe.sample(self) -> Sample {
   var nodes = List<Sample>()
   for index, step in @steps {
     (weight, minimum, shape) = match step {
-      :add(new) => (new.weight, new.minimum, new.shape())
+      :add(new) => (new.weight, minimum_of(new.minimum, none), new.shape())
       :gather(new) => {
         children = nodes.split_off(max(nodes.size - new.child_count, 0))
-        (new.weight, new.minimum, group_of(children, new.drop_lowest, new.cap))
+        (new.weight, minimum_of(new.minimum, new.cap), group_of(children, new.drop_lowest, new.cap))
       }
     }
 
-    least = if @has_minimums { minimum_of(minimum) } else { none }
+    least = if @has_minimums { minimum } else { none }
     nodes.push(Sample { name: "n{index}", weight: weight_of(weight), minimum: least, shape })
   }
 
@@ -63,8 +63,11 @@ fn weight_of(drawn: Small) -> Fraction { ratio([2, 3, 10, 0][drawn], 2) }
 
 fn quarters(count: Quarters?) -> Fraction? { ratio(try count, 4) }
 
-// A minimum above 100% is refused, so no card has one.
-fn minimum_of(drawn: Quarters?) -> Fraction? { quarters(min(try drawn, 4)) }
+// A minimum above 100% or above its own cap is refused, so no card has one.
+fn minimum_of(drawn: Quarters?, cap: Quarters?) -> Fraction? {
+  highest = min(cap else 4, 4)
+  quarters(min(try drawn, highest))
+}
 
 fn NewItem.shape(self) -> Shape {
   mark: Mark = match @mark {
