@@ -69,7 +69,8 @@ panics, and a very deep tree does (see Size).
 
 **Building and marking**
 - A description is accepted exactly when its names are unique, each `out_of` is above 0, no other
-  number is negative, and a category that drops has children of equal weight.
+  number is negative, no minimum is above 100% or above its own cap, and a category that drops has
+  children of equal weight. No card ever holds a minimum above either limit.
 - A new card holds just what was described, with every item pending. An item can earn from 0 to
   exactly `out_of` plus `bonus`.
 - A mark is accepted exactly when the item exists and can earn it. It's stored as given, and changes
@@ -82,6 +83,8 @@ panics, and a very deep tree does (see Size).
   weighted mean of the children that it keeps, held to its cap.
 - Every item and category has one line, in the order described, with its score and depth. It's flagged
   as dropped exactly when its own category dropped it, and as capped exactly when its cap lowered it.
+- No item or category misses its own minimum with a score of 100% or more, or when its own cap has
+  lowered its score.
 - A kept child's effective weight is its parent's, times its share of the kept children's weights. Any
   other child's is 0. None is negative, and the items' add up to 1, or to 0 if there's no final score.
 - A whole score for a pending item reaches the target exactly when it's at least `points_needed`,
@@ -109,7 +112,8 @@ list in order and keeps the order of ties, and a gcd divides both numbers.
   can't be met is reported lost.
 - That a list of minimums names each once, in the order described. The proofs cover which are in it.
 - That the items' scores times their effective weights add up to the final score, unless a cap lowers it.
-- The reason and the name in a `Problem`, and the default arguments.
+- The reason and the name in a `Problem`, which reason is given if several apply, and the default
+  arguments.
 - Parsing and printing fractions, and that `==` holds between fractions of equal value. The proofs
   compare scores by value, but the test for equal weights uses `==`.
 - The widest and deepest cards below, which test/large.stet runs, and that large cards with long

@@ -6,8 +6,8 @@ pub module
 
 part parts/outline, parts/problem, parts/marks, parts/rollup, parts/results, parts/needed
 part parts/rules, parts/line_rules, parts/guarantees
-part proofs/comparison, proofs/excusal, proofs/lines, proofs/names, proofs/search
-part proofs/weights
+part proofs/comparison, proofs/excusal, proofs/lines, proofs/minimums, proofs/names
+part proofs/search, proofs/weights
 
 import big { Integer }
 import ./fraction { Amount, Fraction, whole }
