@@ -15,8 +15,6 @@ proof fn missed_line_falls_short(
   claim falls_short(lines.get(name))
 
   if node.kind is :category(group) {
-    unfold follows_category_rules(group, rollup)
-    unfold records_drops_and_cap(group, rollup)
     prove every i, child in group.children {
       if is_missed(child, rollup.children[i], name) { falls_short(lines.get(name)) }
     } by {
