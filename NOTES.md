@@ -3,13 +3,18 @@
 ## Rules that must always hold
 1. Raising an item's score never lowers the score of any category above it.
 2. An excused item gives the same result as one that was never listed. That covers the scores, the
-   missed minimums, the other lines, the range and the points needed.
+   missed minimums, the other lines, the range, the points needed and the plan.
 3. However the pending items turn out, the final score lies within the reported range.
 4. Nothing is rounded before display.
-5. The points that I'm told I need do reach my target, and no lower whole score does.
+5. The points that I'm told I need on one item do reach my target, and no lower whole score does.
 6. The effective weights of the items add up to the whole.
 7. Full marks are never refused, whatever an item is out of.
 8. No card ever holds a minimum above 100%, or above the cap of its own category.
+9. If I score at least my share on every pending item of a plan, I reach the target and miss no
+   minimum. The plan's points are at least that, and can all be earned.
+10. No lower level would do, for a plan or for any minimum, and I'm never told that there's no plan
+    when some scores would reach my target.
+11. Raising a score that I already have never raises a share.
 
 ## Other rules
 - A category never drops its last child, however many it's told to drop.
@@ -33,3 +38,12 @@
 - The range's best score and its lost minimums are worked out separately. If a pending item or
   category can only escape its minimum by being excused, the two may need different outcomes.
 - Names are compared exactly, so case and spaces matter.
+- A plan's levels and shares are exact. Each item's points are rounded up by themselves, so with
+  several items pending, fewer points on one of them may still reach the target.
+- A level reaches an item that would then be dropped, but passes into no child whose weight is 0. A
+  minimum on such a child, or on one that's dropped, still lifts the items at or below it.
+- A minimum on the top of the card lifts nothing. It takes the target's place if it's higher.
+- An item is lifted only if its share is higher than the plan's level alone would make it. It's lifted
+  by the minimum with the highest level that reaches it, and by the innermost of equals.
+- With nothing pending, a card that reaches the target has a plan with a level of 0 and no items.
+- With one item pending, a plan's points equal the points needed, wherever those have an answer.
