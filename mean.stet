@@ -122,6 +122,14 @@ fn keep_required(parts: [Part], ranked: [Candidate], drop_lowest: Int) -> Select
   Selection { is_kept, weight: totals.weight, weighted_score: totals.weighted_score }
 }
 
+// The mean of the parts that `is_kept` flags, or none if it flags none.
+pub fn of_kept(parts: [Part], is_kept: [Bool]) -> Fraction? {
+  proved require keeps_only_counted(parts, is_kept)
+
+  totals = add_up(parts, is_kept, 0, parts.size)
+  if totals.weight.sign() > 0 { totals.weighted_score.div(totals.weight) } else { none }
+}
+
 data Totals { weight: Fraction, weighted_score: Fraction }
 
 // Adds up the kept parts from `start` to `end`. An exact total gets longer with each new

@@ -1,0 +1,106 @@
+// A score as a function of the level that's asked of the pending items. Drops, caps and minimums
+// bend it, but between the bends it's a straight line, and each such stretch is a piece.
+
+import ./fraction { Fraction, whole }
+import ./mean { Part }
+
+// The score `base + slope * level`.
+pub data Trend { base: Fraction, slope: Fraction }
+
+pub fn Trend.flat(score: Fraction) -> Trend { Trend { base: score, slope: whole(0) } }
+
+pub fn Trend.at(self, level: Fraction) -> Fraction { @base.add(@slope.mul(level)) }
+
+// The level at which two trends with different slopes cross.
+pub fn Trend.crossing(self, other: Trend) -> Fraction {
+  other.base.sub(@base).div(@slope.sub(other.slope))
+}
+
+// The levels from `from` to `to`, including both. With no `to`, it goes on forever.
+pub data Span { from: Fraction, to: Fraction? }
+
+pub fn Span.all() -> Span { Span { from: whole(0), to: none } }
+
+pub fn Span.covers(self, level: Fraction) -> Bool {
+  not level.is_below(@from) and not (@to is some(end) and end.is_below(level))
+}
+
+pub fn Span.start_by(edit self, level: Fraction) {
+  if @from.is_below(level) { @from = level }
+}
+
+pub fn Span.end_by(edit self, level: Fraction) {
+  if @to is some(end) and not level.is_below(end) { return }
+  @to = level
+}
+
+// Narrows the span to where `lower` is at most `upper`, which has to be so at some level.
+fn Span.keep_order(edit self, lower: Trend, upper: Trend) {
+  if lower.slope.is_below(upper.slope) {
+    @start_by(upper.crossing(lower))
+  } else if upper.slope.is_below(lower.slope) {
+    @end_by(lower.crossing(upper))
+  }
+}
+
+// A score follows `trend` at every level of `span`, and may go on doing so beyond it.
+pub data Piece { trend: Trend, span: Span }
+
+// The piece around `level` of the same score, held to `cap`.
+pub fn Piece.held_to(self, cap: Fraction, level: Fraction) -> Piece {
+  limit = Trend.flat(cap)
+  var span = copy @span
+  if @trend.at(level).is_below(cap) {
+    span.keep_order(@trend, limit)
+    return Piece { trend: @trend, span }
+  }
+
+  span.keep_order(limit, @trend)
+  Piece { trend: limit, span }
+}
+
+// A child, as its category sees it. It has no piece if it doesn't count.
+pub data Child { weight: Fraction, piece: Piece? }
+
+fn Child.part(self, score_of: fn(Trend) -> Fraction) -> Part {
+  Part { weight: @weight, score: @piece.map(piece => score_of(piece.trend)) }
+}
+
+// The piece around `level` of the children's mean, given theirs, or none if no child counts.
+pub fn mean_piece(children: [Child], drop_lowest: Int, level: Fraction) -> Piece? {
+  parts = children.map(child => child.part(trend => trend.at(level)))
+  is_kept = mean.select(parts, drop_lowest).is_kept
+  trend = Trend {
+    base: try mean.of_kept(children.map(child => child.part(each => each.base)), is_kept),
+    slope: try mean.of_kept(children.map(child => child.part(each => each.slope)), is_kept),
+  }
+
+  // The same children are dropped for as long as none of them crosses the lowest that's kept.
+  lowest = lowest_kept(parts, is_kept)
+  border = children[lowest].piece?.trend else panic("a child that's kept has a piece")
+  var span = Span.all()
+  for index, child in children {
+    piece = child.piece else continue
+    span.start_by(piece.span.from)
+    if piece.span.to is some(end) { span.end_by(end) }
+    if drop_lowest == 0 { continue }
+    if is_kept[index] {
+      span.keep_order(border, piece.trend)
+    } else {
+      span.keep_order(piece.trend, border)
+    }
+  }
+
+  Piece { trend, span }
+}
+
+fn lowest_kept(parts: [Part], is_kept: [Bool]) -> Size {
+  var lowest = is_kept.find(true) else panic("a mean keeps some part")
+  for index, part in parts {
+    if is_kept[index] and part.score is some(score) and parts[lowest].score is some(least) {
+      if score.is_below(least) { lowest = index }
+    }
+  }
+
+  lowest
+}
