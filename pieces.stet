@@ -12,7 +12,7 @@ pub fn Trend.flat(score: Fraction) -> Trend { Trend { base: score, slope: whole(
 pub fn Trend.at(self, level: Fraction) -> Fraction { @base.add(@slope.mul(level)) }
 
 // The level at which two trends with different slopes cross.
-pub fn Trend.crossing(self, other: Trend) -> Fraction {
+fn Trend.crossing(self, other: Trend) -> Fraction {
   other.base.sub(@base).div(@slope.sub(other.slope))
 }
 
@@ -34,6 +34,15 @@ pub fn Span.end_by(edit self, level: Fraction) {
   @to = level
 }
 
+// A level strictly inside the span, and near its middle if it has one. The span's ends can be
+// thousands of digits long, and this is a short number, which is much cheaper to try.
+pub fn Span.inner_level(self) -> Fraction {
+  end = @to else return Fraction.from_integer(@from.floor().add_int(1).mul_int(2))
+  steps = Fraction.from_integer(whole(4).div(end.sub(@from)).floor().add_int(1))
+  middle = @from.mul(steps).floor().add(end.mul(steps).floor()).add_int(1)
+  Fraction.from_integer(middle).div(steps.mul(whole(2)))
+}
+
 // Narrows the span to where `lower` is at most `upper`, which has to be so at some level.
 fn Span.keep_order(edit self, lower: Trend, upper: Trend) {
   if lower.slope.is_below(upper.slope) {
@@ -45,6 +54,13 @@ fn Span.keep_order(edit self, lower: Trend, upper: Trend) {
 
 // A score follows `trend` at every level of `span`, and may go on doing so beyond it.
 pub data Piece { trend: Trend, span: Span }
+
+// The level at which the piece rises through `score`, if it does.
+pub fn Piece.level_of(self, score: Fraction) -> Fraction? {
+  if @trend.slope.sign() <= 0 { return none }
+  level = @trend.crossing(Trend.flat(score))
+  if @span.covers(level) { level } else { none }
+}
 
 // The piece around `level` of the same score, held to `cap`.
 pub fn Piece.held_to(self, cap: Fraction, level: Fraction) -> Piece {

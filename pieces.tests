@@ -68,3 +68,16 @@ test "a piece gives the capped mean at every level that it covers" (
     expect piece.trend.at(level) == if limit.is_below(score) { limit } else { score }
   }
 }
+
+test "an inner level is strictly inside its span" (start: u16, width: u16, scale: u16) {
+  from = ratio(start, Int(scale) + 1)
+  to = from.add(ratio(Int(width) + 1, Int(scale) + 1))
+  level = Span { from, to }.inner_level()
+  expect from.is_below(level) and level.is_below(to)
+  expect from.is_below(Span { from, to: none }.inner_level())
+}
+
+test "an inner level is short, however long the span's ends are" {
+  hair = ratio(1, Int.max_value()).mul(ratio(1, Int.max_value()))
+  expect Span { from: hair, to: whole(1).sub(hair) }.inner_level() == ratio(1, 2)
+}

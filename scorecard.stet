@@ -5,6 +5,7 @@
 pub module
 
 part parts/outline, parts/problem, parts/marks, parts/rollup, parts/results, parts/needed
+part parts/levels
 part parts/rules, parts/line_rules, parts/guarantees
 part proofs/comparison, proofs/excusal, proofs/lines, proofs/minimums, proofs/names
 part proofs/search, proofs/weights
@@ -12,6 +13,7 @@ part proofs/search, proofs/weights
 import big { Integer }
 import ./fraction { Amount, Fraction, whole }
 import ./mean { Part, Selection }
+import ./pieces { Child, Piece, Span, Trend }
 import ./rational { Rational, integer }
 
 pub type Scorecard { root: Node, entries: Entries }
