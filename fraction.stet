@@ -1,4 +1,4 @@
-// Exact fractions of any size. Only `floor`, `to_fixed` and `to_percent` round.
+// Exact fractions of any size. Only `floor`, `ceil`, `to_fixed` and `to_percent` round.
 
 pub module
 
@@ -148,6 +148,17 @@ pub fn Fraction.floor(self) -> Integer {
   proof rational.cross_multiply(below.value(), 1, @top(), @bottom())
   proof rational.cross_multiply(below.value() + 1, 1, @top(), @bottom())
   below
+}
+
+// Returns the least whole number that isn't below this one.
+pub fn Fraction.ceil(self) -> Integer {
+  claim @value().at_most(integer(result.value()))
+  claim not @value().at_most(integer(result.value() - 1))
+
+  above = @rounded(:ceiling)
+  proof rational.cross_multiply(@top(), @bottom(), above.value(), 1)
+  proof rational.cross_multiply(@top(), @bottom(), above.value() - 1, 1)
+  above
 }
 
 fn Fraction.rounded(self, rounding: Round) -> Integer {

@@ -8,6 +8,7 @@ test "arithmetic follows the school rules" (a: i16, b: Divisor, c: i16, d: Divis
   expect left.mul(right) == ratio(Int(a) * c, Int(b) * d)
   expect left.is_below(right) == (F64(a) / F64(b) < F64(c) / F64(d))
   expect left.floor().to_int() == Int(a).floor_div(b)
+  expect left.ceil().to_int() == -(-Int(a)).floor_div(b)
   if c != 0 { expect left.div(right).mul(right) == left }
 }
 

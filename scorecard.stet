@@ -5,7 +5,7 @@
 pub module
 
 part parts/outline, parts/problem, parts/marks, parts/rollup, parts/results, parts/needed
-part parts/levels
+part parts/levels, parts/plan
 part parts/rules, parts/line_rules, parts/guarantees
 part proofs/comparison, proofs/excusal, proofs/lines, proofs/minimums, proofs/names
 part proofs/search, proofs/weights

@@ -1,0 +1,98 @@
+// What all the pending items need together.
+
+part of scorecard
+
+pub data Plan {
+  // The lowest score that, asked of all the pending work, reaches the target. It can pass 100% if
+  // there are bonus points. At 0, only the minimums inside the card still ask for anything.
+  level: Fraction,
+  // The final score that the items' points would earn.
+  score: Fraction,
+  // Every pending item by name, in the order that they were described.
+  items: Map<Text, Goal>,
+}
+
+// What a plan asks of one item.
+pub data Goal {
+  // The exact score that it needs, where 1 is 100%.
+  share: Fraction,
+  // Its share in points, rounded up to a whole number, or the most that it can earn if that's less.
+  points: Fraction,
+  // The minimum that asks more of it than the plan's level would, if there is one.
+  lifted_by: Text?,
+}
+
+// Returns what each pending item needs for the results to reach `target` and meet every minimum, or
+// none if the most on every one isn't enough. It supposes that they all get scored, so make it
+// again after an excusal.
+pub fn Scorecard.plan(self, target: Fraction) -> Plan? {
+  if not @results(:maximum).reaches(target) { return none }
+
+  needed = if @root.minimum is some(minimum) and target.is_below(minimum) {
+    minimum
+  } else {
+    target
+  }
+
+  var forecast = forecast_of(@root, @entries)
+  level = lowest_level(@root, @entries, edit forecast, needed)
+
+  var items = Map<Text, Goal>()
+  add_goals(@root, @entries, forecast, Demand { plan_level: level, lift: none }, edit items)
+
+  var finished = copy self
+  for name, goal in items {
+    finished.score(name, goal.points) catch _ { panic("a goal's points can be earned") }
+  }
+
+  score = finished.results(:left_out).score else panic("a card with a plan has a score")
+  Plan { level, score, items }
+}
+
+// The levels that reach a node. `plan_level` is 0 if the plan's doesn't.
+type Demand { plan_level: Fraction, lift: Lift? }
+
+// The minimum with the highest level, if that's above the plan's.
+type Lift { name: Text, level: Fraction }
+
+// What reaches `child`, if this reaches its category.
+fn Demand.passed_to(self, child: Node, own_level: Fraction) -> Demand {
+  outer = if child.weight.sign() > 0 { self } else { Demand { plan_level: whole(0), lift: none } }
+  takes_over = match outer.lift {
+    some(lift) => not own_level.is_below(lift.level)
+    none => outer.plan_level.is_below(own_level)
+  }
+
+  if takes_over {
+    Demand { ..outer, lift: Lift { name: child.name, level: own_level } }
+  } else {
+    outer
+  }
+}
+
+fn Demand.goal(self, scale: Scale) -> Goal {
+  most = scale.most_points.div(scale.out_of)
+  share = lesser(@lift?.level else @plan_level, most)
+  points = lesser(Fraction.from_integer(share.mul(scale.out_of).ceil()), scale.most_points)
+  Goal { share, points, lifted_by: if @plan_level.is_below(most) { @lift?.name } else { none } }
+}
+
+fn lesser(a: Fraction, b: Fraction) -> Fraction {
+  if b.is_below(a) { b } else { a }
+}
+
+fn add_goals(
+  node: Node,
+  entries: Entries,
+  forecast: Forecast,
+  demand: Demand,
+  edit goals: Map<Text, Goal>,
+) {
+  match node.kind {
+    :item(scale) => if entries[node.name].mark is :pending { goals[node.name] = demand.goal(scale) }
+    :category(group) => for index, child in group.children {
+      inner = forecast.children[index]
+      add_goals(child, entries, inner, demand.passed_to(child, inner.own_level), edit goals)
+    }
+  }
+}
