@@ -2,7 +2,7 @@
 
 import scorecard { Assumption }
 import scorecard/fraction { ratio, whole }
-import ./samples { Group, Recipe, Sample, Twelfths }
+import ./samples { Group, Recipe, Sample, Twelfths, midterm_recipe }
 
 test "raising a score lowers nothing, and misses no new minimum" (
   recipe: Recipe,
@@ -50,6 +50,41 @@ test "excused items change no points needed" (recipe: Recipe, others: Assumption
   for (name, leaf) in recipe.sample().leaves() {
     if leaf.mark is not :pending { continue }
     expect card.points_needed(name, target, others) == shorter.points_needed(name, target, others)
+  }
+}
+
+test "excused items change no plan" (seed: u64, goal: Twelfths) {
+  sample = midterm_recipe(seed).sample()
+  target = ratio(goal, 12)
+  expect sample.card().plan(target) == without_excused(sample).card().plan(target)
+}
+
+test "raising a score raises no share" (seed: u64, goal: Twelfths) {
+  sample = midterm_recipe(seed).sample()
+  target = ratio(goal, 12)
+  before = sample.card().plan(target) else return
+  for (name, leaf) in sample.leaves() {
+    :scored(points) = leaf.mark else continue
+    var card = sample.card()
+    card.score(name, points.add(leaf.most_points()).div(whole(2)))
+    after = card.plan(target) else panic("a better score lost the plan")
+    expect after.items.keys() == before.items.keys()
+    expect after.items.all((other, asked) => not before.items[other].share.is_below(asked.share))
+  }
+}
+
+test "with one item pending, the plan's points are the points needed" (seed: u64, goal: Twelfths) {
+  sample = midterm_recipe(seed).sample()
+  target = ratio(goal, 12)
+  pending = sample.leaves().filter(((_, leaf)) => leaf.mark is :pending)
+  for (name, _) in pending {
+    var card = sample.card()
+    for (other, leaf) in pending {
+      if other != name { card.score(other, leaf.out_of) }
+    }
+
+    needed = card.points_needed(name, target) else continue
+    expect card.plan(target)?.items[name].points == needed
   }
 }
 

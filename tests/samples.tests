@@ -1,5 +1,6 @@
 // Generated scorecards. Their numbers are few and small, so that ties and exact hits are common.
 
+import random
 import scorecard { Mark, Node, Scorecard, category, item }
 import scorecard/fraction { Fraction, ratio }
 
@@ -38,6 +39,42 @@ pub data NewCategory {
 }
 
 pub data Recipe { steps: List<Step>, drop_lowest: Small, has_minimums: Bool } where steps.size <= 14
+
+// Generated recipes seldom have a plan that asks for much. In these, half the items are pending,
+// the rest score well, and most minimums are in reach.
+pub fn midterm_recipe(seed: u64) -> Recipe {
+  var rng = random.new(seed)
+  steps = List.filled_by(14, index => {
+    weight = rng.below(if rng.below(3) == 0 { 4 } else { 3 })
+    minimum: Quarters? = if rng.below(3) == 0 { rng.between(1, 3) } else { none }
+    if index > 1 and rng.below(3) == 0 {
+      cap: Quarters? = if rng.below(3) == 0 { rng.between(3, 5) } else { none }
+      child_count = rng.between(1, 4)
+      Step.gather(NewCategory { weight, minimum, child_count, drop_lowest: rng.below(3), cap })
+    } else {
+      out_of = rng.between(1, 7)
+      scored = Drawn.scored(u8(rng.between(out_of, 2 * out_of)))
+      mark = if rng.below(2) == 0 {
+        :pending
+      } else if rng.below(6) == 0 {
+        :excused
+      } else {
+        scored
+      }
+
+      Step.add(NewItem {
+        weight,
+        minimum,
+        out_of,
+        bonus: rng.below(3),
+        divisor: rng.between(1, 3),
+        mark,
+      })
+    }
+  })
+
+  Recipe { steps, drop_lowest: rng.below(2), has_minimums: true }
+}
 
 pub fn Recipe.sample(self) -> Sample {
   var nodes = List<Sample>()
