@@ -1,6 +1,7 @@
 // A score as a function of the level that's asked of the pending items. Drops, caps and minimums
 // bend it, but between the bends it's a straight line, and each such stretch is a piece.
 
+import big { Integer }
 import ./fraction { Fraction, whole }
 import ./mean { Part }
 
@@ -34,13 +35,23 @@ pub fn Span.end_by(edit self, level: Fraction) {
   @to = level
 }
 
-// A level strictly inside the span, and near its middle if it has one. The span's ends can be
-// thousands of digits long, and this is a short number, which is much cheaper to try.
+// The level strictly inside the span that has the fewest binary digits. The span's ends can be
+// thousands of digits long, and a short level is much cheaper to try. Searches that bisect this way
+// also try the same levels as each other, until they're close to their answers.
 pub fn Span.inner_level(self) -> Fraction {
-  end = @to else return Fraction.from_integer(@from.floor().add_int(1).mul_int(2))
-  steps = Fraction.from_integer(whole(4).div(end.sub(@from)).floor().add_int(1))
-  middle = @from.mul(steps).floor().add(end.mul(steps).floor()).add_int(1)
-  Fraction.from_integer(middle).div(steps.mul(whole(2)))
+  end = @to else return power_of_two(@from.floor().magnitude.bit_length())
+
+  // Count in steps small enough that one falls inside, and keep the digits up to the first on which
+  // the two ends differ.
+  steps = power_of_two(whole(1).div(end.sub(@from)).floor().magnitude.bit_length())
+  outside = @from.mul(steps).floor()
+  inside = end.mul(steps).ceil().sub_int(1)
+  spare_digits = inside.bit_xor(outside).magnitude.bit_length() - 1
+  Fraction.from_integer(inside.shr(spare_digits).shl(spare_digits)).div(steps)
+}
+
+fn power_of_two(exponent: Size) -> Fraction {
+  Fraction.from_integer(Integer.from_int(1).shl(exponent))
 }
 
 // Narrows the span to where `lower` is at most `upper`, which has to be so at some level.

@@ -6,9 +6,9 @@ part of scorecard
 type Forecast {
   // The level of the node's own minimum, or 0 if that asks for nothing.
   own_level: Fraction,
-  // The piece that was last worked out, or none if the node has no score. Without it, each minimum
-  // in a deep card would go through everything below it again.
-  recent: Piece?,
+  // The pieces that have been worked out, in order. It's empty only if the node has no score.
+  // Without these, each minimum in a deep card would go through everything below it again.
+  known: List<Piece>,
   children: List<Forecast>,
 }
 
@@ -18,7 +18,7 @@ fn forecast_of(node: Node, entries: Entries) -> Forecast {
   if node.kind is :category(group) {
     for child in group.children {
       var forecast = forecast_of(child, entries)
-      if child.minimum is some(minimum) and forecast.recent is not none {
+      if child.minimum is some(minimum) and not forecast.known.is_empty() {
         forecast.own_level = lowest_level(child, entries, edit forecast, minimum)
       }
 
@@ -26,8 +26,9 @@ fn forecast_of(node: Node, entries: Entries) -> Forecast {
     }
   }
 
-  recent = new_piece(node, entries, edit children, whole(0))
-  Forecast { own_level: whole(0), recent, children }
+  var known = List<Piece>()
+  if new_piece(node, entries, edit children, whole(0)) is some(first) { known.push(first) }
+  Forecast { own_level: whole(0), known, children }
 }
 
 // The lowest level at which `node` scores at least `target`, which has to be in reach. This bisects
@@ -57,11 +58,13 @@ fn lowest_level(
 
 // The piece around `level` of the node's score, leaving its own minimum aside.
 fn piece_at(node: Node, entries: Entries, edit forecast: Forecast, level: Fraction) -> Piece? {
-  if forecast.recent is some(recent) and not recent.span.covers(level) {
-    forecast.recent = new_piece(node, entries, edit forecast.children, level)
-  }
+  if forecast.known.is_empty() { return none }
+  after = forecast.known.partition_point(piece => not level.is_below(piece.span.from))
+  if forecast.known.get(after - 1) is some(piece) and piece.span.covers(level) { return piece }
 
-  forecast.recent
+  piece = try new_piece(node, entries, edit forecast.children, level)
+  forecast.known.insert(after, piece)
+  piece
 }
 
 fn new_piece(
