@@ -5,17 +5,13 @@ import big { Integer }
 import ./fraction { Fraction, whole }
 import ./mean { Part }
 
-// The score `base + slope * level`.
-pub data Trend { base: Fraction, slope: Fraction }
+// A straight line through `score` at `level`. Adding two long fractions is slow, so a trend is held
+// by the level that it was found at, where its score can be read without that.
+pub data Trend { level: Fraction, score: Fraction, slope: Fraction }
 
-pub fn Trend.flat(score: Fraction) -> Trend { Trend { base: score, slope: whole(0) } }
+pub fn Trend.flat(score: Fraction) -> Trend { Trend { level: whole(0), score, slope: whole(0) } }
 
-pub fn Trend.at(self, level: Fraction) -> Fraction { @base.add(@slope.mul(level)) }
-
-// The level at which two trends with different slopes cross.
-fn Trend.crossing(self, other: Trend) -> Fraction {
-  other.base.sub(@base).div(@slope.sub(other.slope))
-}
+pub fn Trend.at(self, level: Fraction) -> Fraction { @score.add(@slope.mul(level.sub(@level))) }
 
 // The levels from `from` to `to`, including both. With no `to`, it goes on forever.
 pub data Span { from: Fraction, to: Fraction? }
@@ -54,23 +50,28 @@ fn power_of_two(exponent: Size) -> Fraction {
   Fraction.from_integer(Integer.from_int(1).shl(exponent))
 }
 
-// Narrows the span to where `lower` is at most `upper`, which has to be so at some level.
-fn Span.keep_order(edit self, lower: Trend, upper: Trend) {
-  if lower.slope.is_below(upper.slope) {
-    @start_by(upper.crossing(lower))
-  } else if upper.slope.is_below(lower.slope) {
-    @end_by(lower.crossing(upper))
-  }
+// Narrows the span to where `lower` is at most `upper`, as it is at `level`.
+fn Span.keep_order(edit self, lower: Trend, upper: Trend, level: Fraction) {
+  closing = lower.slope.sub(upper.slope)
+  if closing.sign() == 0 { return }
+
+  // Most trends don't cross within the span, and that's cheaper to test than where they do.
+  gap = upper.at(level).sub(lower.at(level))
+  edge: Fraction? = if closing.sign() > 0 { @to } else { @from }
+  if edge is some(end) and not gap.is_below(closing.mul(end.sub(level))) { return }
+
+  crossing = level.add(gap.div(closing))
+  if closing.sign() > 0 { @to = crossing } else { @from = crossing }
 }
 
 // A score follows `trend` at every level of `span`, and may go on doing so beyond it.
 pub data Piece { trend: Trend, span: Span }
 
-// The level at which the piece rises through `score`, if it does.
+// The level at which the piece rises to `score` from below, if it does.
 pub fn Piece.level_of(self, score: Fraction) -> Fraction? {
   if @trend.slope.sign() <= 0 { return none }
-  level = @trend.crossing(Trend.flat(score))
-  if @span.covers(level) { level } else { none }
+  level = @trend.level.add(score.sub(@trend.score).div(@trend.slope))
+  if @span.from.is_below(level) and @span.covers(level) { level } else { none }
 }
 
 // The piece around `level` of the same score, held to `cap`.
@@ -78,11 +79,11 @@ pub fn Piece.held_to(self, cap: Fraction, level: Fraction) -> Piece {
   limit = Trend.flat(cap)
   var span = copy @span
   if @trend.at(level).is_below(cap) {
-    span.keep_order(@trend, limit)
+    span.keep_order(@trend, limit, level)
     return Piece { trend: @trend, span }
   }
 
-  span.keep_order(limit, @trend)
+  span.keep_order(limit, @trend, level)
   Piece { trend: limit, span }
 }
 
@@ -96,11 +97,10 @@ fn Child.part(self, score_of: fn(Trend) -> Fraction) -> Part {
 // The piece around `level` of the children's mean, given theirs, or none if no child counts.
 pub fn mean_piece(children: [Child], drop_lowest: Int, level: Fraction) -> Piece? {
   parts = children.map(child => child.part(trend => trend.at(level)))
-  is_kept = mean.select(parts, drop_lowest).is_kept
-  trend = Trend {
-    base: try mean.of_kept(children.map(child => child.part(each => each.base)), is_kept),
-    slope: try mean.of_kept(children.map(child => child.part(each => each.slope)), is_kept),
-  }
+  selection = mean.select(parts, drop_lowest)
+  is_kept = selection.is_kept
+  slopes = children.map(child => child.part(trend => trend.slope))
+  trend = Trend { level, score: try selection.mean(), slope: try mean.of_kept(slopes, is_kept) }
 
   // The same children are dropped for as long as none of them crosses the lowest that's kept.
   lowest = lowest_kept(parts, is_kept)
@@ -112,9 +112,9 @@ pub fn mean_piece(children: [Child], drop_lowest: Int, level: Fraction) -> Piece
     if piece.span.to is some(end) { span.end_by(end) }
     if drop_lowest == 0 { continue }
     if is_kept[index] {
-      span.keep_order(border, piece.trend)
+      span.keep_order(border, piece.trend, level)
     } else {
-      span.keep_order(piece.trend, border)
+      span.keep_order(piece.trend, border, level)
     }
   }
 

@@ -1,7 +1,7 @@
 import ./fraction { percent, ratio }
 
 fn rising() -> Piece {
-  Piece { trend: Trend { base: whole(0), slope: whole(1) }, span: Span.all() }
+  Piece { trend: Trend { level: whole(0), score: whole(0), slope: whole(1) }, span: Span.all() }
 }
 
 fn fixed(score: Int) -> Piece {
@@ -26,7 +26,7 @@ test "a mean weighs the trends, and lasts as long as they all do" {
   ]
 
   expect mean_piece(children, 0, percent(50)) == Piece {
-    trend: Trend { base: percent(10), slope: percent(75) },
+    trend: Trend { level: percent(50), score: ratio(475, 1000), slope: percent(75) },
     span: Span { from: whole(0), to: percent(80) },
   }
 
@@ -35,10 +35,13 @@ test "a mean weighs the trends, and lasts as long as they all do" {
 
 test "a piece ends where another child would be dropped" {
   children = evenly([fixed(60), fixed(90), rising()])
-  expect mean_piece(children, 1, percent(50))
-    == Piece { ..fixed(75), span: Span { from: whole(0), to: percent(60) } }
+  expect mean_piece(children, 1, percent(50)) == Piece {
+    trend: Trend { ..fixed(75).trend, level: percent(50) },
+    span: Span { from: whole(0), to: percent(60) },
+  }
+
   expect mean_piece(children, 1, percent(70))?.trend
-    == Trend { base: percent(45), slope: percent(50) }
+    == Trend { level: percent(70), score: percent(80), slope: percent(50) }
   expect mean_piece(children, 1, percent(70))?.span.from == percent(60)
 }
 
@@ -51,8 +54,9 @@ test "a piece gives the capped mean at every level that it covers" (
   cap: Twelfths,
   around: Twelfths,
 ) {
-  trends = drawn.first_items(6)
-    .map(((base, slope)) => { Trend { base: ratio(base, 4), slope: ratio(slope, 4) } })
+  trends = drawn.first_items(6).map(((base, slope)) => {
+    Trend { level: whole(0), score: ratio(base, 4), slope: ratio(slope, 4) }
+  })
 
   children = evenly(trends.map(trend => Piece { trend, span: Span.all() }))
   uncapped = mean_piece(children, drop_lowest, ratio(around, 12)) else return

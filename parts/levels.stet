@@ -42,14 +42,13 @@ fn lowest_level(
   var left = Span.all(), level = whole(0)
   loop {
     piece = piece_at(node, entries, edit forecast, level) else panic("the node has a score")
-    span = piece.span
-    if not piece.trend.at(span.from).is_below(target) {
-      if span.from.sign() == 0 { return span.from }
-      left.end_by(span.from)
-    } else if piece.level_of(target) is some(lowest) {
-      return lowest
+    is_enough = not piece.trend.at(level).is_below(target)
+    if is_enough and level.sign() == 0 { return level }
+    if piece.level_of(target) is some(lowest) { return lowest }
+    if is_enough {
+      left.end_by(piece.span.from)
     } else {
-      left.start_by(span.to else panic("the target is in reach"))
+      left.start_by(piece.span.to else panic("the target is in reach"))
     }
 
     level = left.inner_level()
@@ -91,7 +90,10 @@ fn new_piece(
 fn item_piece(entry: Entry, level: Fraction) -> Piece? {
   most = try entry.score(:maximum)
   if entry.mark is not :pending { return Piece { trend: Trend.flat(most), span: Span.all() } }
-  Piece { trend: Trend { base: whole(0), slope: whole(1) }, span: Span.all() }.held_to(most, level)
+  Piece {
+    trend: Trend { level: whole(0), score: whole(0), slope: whole(1) },
+    span: Span.all(),
+  }.held_to(most, level)
 }
 
 // A child as its category sees it. Below the level of its minimum, it just meets that minimum.
