@@ -2,7 +2,7 @@
 
 import scorecard { Scorecard, category, item }
 import tasks
-import scorecard/fraction { percent, whole }
+import scorecard/fraction { percent, ratio, whole }
 
 fn check_wide_card() {
   count = 100_000
@@ -37,10 +37,26 @@ fn check_deep_card() {
   if card.points_needed("Deep", percent(65)) != whole(7) {
     panic("the deep card's points needed are wrong")
   }
+
+  if card.plan(percent(65))?.items["Deep"].points != whole(7) {
+    panic("the deep card's plan is wrong")
+  }
+}
+
+// Each minimum is higher than those inside it, so the outermost one lifts the item.
+fn check_deep_minimums() {
+  var node = item("Deep", out_of: 10_000)
+  for level in 1..10_000 {
+    node = category("{level}", [node], minimum: ratio(level, 10_000))
+  }
+
+  plan = Scorecard(category("All", [node])).plan(whole(0))
+  if plan?.items["Deep"].lifted_by != "9999" { panic("the deep minimums' plan is wrong") }
 }
 
 fn main() {
   check_wide_card()
   check_card_of_mixed_scales()
   check_deep_card()
+  check_deep_minimums()
 }
