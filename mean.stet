@@ -1,6 +1,6 @@
 // Chooses which of a category's children count, and takes their weighted mean.
 
-part proofs/selection, proofs/means, proofs/drops
+part proofs/selection, proofs/means, proofs/drops, proofs/bounds
 
 import ./fraction { Fraction, whole }
 import ./rational { Rational, integer }
@@ -126,7 +126,12 @@ fn keep_required(parts: [Part], ranked: [Candidate], drop_lowest: Int) -> Select
 pub fn of_kept(parts: [Part], is_kept: [Bool]) -> Fraction? {
   proved require keeps_only_counted(parts, is_kept)
 
+  claim result?.value() == if is_kept.has(true) { mean_of(parts, is_kept) } else { none }
+
   totals = add_up(parts, is_kept, 0, parts.size)
+  proof rational.identities(totals.weight.value())
+  proof rational.identities(totals.weighted_score.value())
+  proof weight_is_positive(parts, is_kept, parts.size)
   if totals.weight.sign() > 0 { totals.weighted_score.div(totals.weight) } else { none }
 }
 
@@ -267,13 +272,13 @@ spec fn is_allowed(parts: [Part], drop_lowest: Int, kept: [Bool]) -> Bool {
     and drops_used(parts, kept, parts.size) <= drop_lowest
 }
 
-spec fn keeps_only_counted(parts: [Part], kept: [Bool]) -> Bool {
+pub spec fn keeps_only_counted(parts: [Part], kept: [Bool]) -> Bool {
   kept.size == parts.size and every i in 0..parts.size {
     if kept[i] { parts[i].is_counted() }
   }
 }
 
-spec fn mean_of(parts: [Part], kept: [Bool]) -> Rational {
+pub spec fn mean_of(parts: [Part], kept: [Bool]) -> Rational {
   require kept.size == parts.size
 
   total_score(parts, kept, parts.size).over(total_weight(parts, kept, parts.size))

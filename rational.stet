@@ -3,7 +3,7 @@
 
 pub module
 
-part proofs/rational, proofs/algebra
+part proofs/rational, proofs/algebra, proofs/slopes
 
 // Each number has one form, so proofs can put equal numbers in each other's place.
 pub spec data Rational { top: Int, bottom: Int } where bottom > 0 and gcd(top, bottom) == 1
@@ -53,6 +53,14 @@ pub spec fn Rational.over(self, divisor: Rational) -> Rational {
   opaque
   if divisor.top == 0 { return integer(0) }
   quotient(@top * divisor.bottom * divisor.top.sign(), @bottom * divisor.top.abs())
+}
+
+pub spec fn lesser(a: Rational, b: Rational) -> Rational {
+  if a.at_most(b) { a } else { b }
+}
+
+pub spec fn greater(a: Rational, b: Rational) -> Rational {
+  if a.at_most(b) { b } else { a }
 }
 
 pub spec fn Rational.is_positive(self) -> Bool { not @at_most(integer(0)) }

@@ -6,14 +6,14 @@ pub module
 
 part parts/outline, parts/problem, parts/marks, parts/rollup, parts/results, parts/needed
 part parts/levels, parts/plan
-part parts/rules, parts/line_rules, parts/guarantees
+part parts/rules, parts/line_rules, parts/plan_rules, parts/guarantees
 part proofs/comparison, proofs/excusal, proofs/lines, proofs/minimums, proofs/names
-part proofs/search, proofs/weights
+part proofs/goals, proofs/levels, proofs/search, proofs/weights
 
 import big { Integer }
 import ./fraction { Amount, Fraction, whole }
-import ./mean { Part, Selection }
-import ./pieces { Child, Piece, Span, Trend }
+import ./mean { Part, Selection, Side }
+import ./pieces { Actual, Child, Piece, Span, Trend }
 import ./rational { Rational, integer }
 
 pub type Scorecard { root: Node, entries: Entries }

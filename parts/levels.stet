@@ -14,14 +14,22 @@ type Forecast {
 
 // Settles the levels of the minimums below `node`, but not its own. They all have to be in reach.
 fn forecast_of(node: Node, entries: Entries) -> Forecast {
+  claim is_ready(node, entries, result) and result.own_level.value() == integer(0)
+
   var children = List<Forecast>()
   if node.kind is :category(group) {
-    for child in group.children {
+    for index, child in group.children {
+      invariant children.size == index and every i, done in children {
+        is_ready(group.children[i], entries, done)
+          and done.levels().is_right_for(group.children[i], entries)
+      }
+
       var forecast = forecast_of(child, entries)
       if child.minimum is some(minimum) and not forecast.known.is_empty() {
         forecast.own_level = lowest_level(child, entries, edit forecast, minimum)
       }
 
+      prove is_ready(child, entries, forecast) and forecast.levels().is_right_for(child, entries)
       children.push(forecast)
     }
   }
@@ -39,10 +47,20 @@ fn lowest_level(
   edit forecast: Forecast,
   target: Fraction,
 ) -> Fraction {
+  spec levels = (old forecast).levels()
+
+  proved require is_ready(node, entries, forecast)
+
+  claim is_ready(node, entries, forecast) and forecast.levels() == levels
+  claim is_lowest_level(node, entries, levels.inner, target.value(), result.value())
+
   var left = Span.all(), level = whole(0)
   loop {
+    invariant is_ready(node, entries, forecast) and forecast.levels() == levels
+
     piece = piece_at(node, entries, edit forecast, level) else panic("the node has a score")
     is_enough = not piece.trend.at(level).is_below(target)
+    proof level_is_lowest(node, entries, levels.inner, piece, target.value())
     if is_enough and level.sign() == 0 { return level }
     if piece.level_of(target) is some(lowest) { return lowest }
     if is_enough {
@@ -57,6 +75,13 @@ fn lowest_level(
 
 // The piece around `level` of the node's score, leaving its own minimum aside.
 fn piece_at(node: Node, entries: Entries, edit forecast: Forecast, level: Fraction) -> Piece? {
+  spec levels = (old forecast).levels()
+
+  proved require is_ready(node, entries, forecast)
+
+  claim is_ready(node, entries, forecast) and forecast.levels() == levels
+  claim is_piece_at(node, entries, levels.inner, level.value(), result)
+
   if forecast.known.is_empty() { return none }
   after = forecast.known.partition_point(piece => not level.is_below(piece.span.from))
   if forecast.known.get(after - 1) is some(piece) and piece.span.covers(level) { return piece }
@@ -72,41 +97,73 @@ fn new_piece(
   edit forecasts: List<Forecast>,
   level: Fraction,
 ) -> Piece? {
+  spec inner = levels_of(old forecasts)
+
+  proved require are_ready(node, entries, forecasts)
+
+  claim are_ready(node, entries, forecasts) and levels_of(forecasts) == inner
+  claim is_piece_at(node, entries, inner, level.value(), result)
+
   :category(group) = node.kind else {
     entry = entries.get(node.name) else panic("every item is given an entry")
-    return item_piece(entry, level)
+    piece = item_piece(entry, level)
+    proof item_is_traced(node, entries, inner, level.value(), piece)
+    return piece
   }
 
   var children = List<Child>()
   for index, child in group.children {
-    piece = child_piece(child, entries, edit forecasts[index], level)
-    children.push(Child { weight: child.weight, piece })
+    invariant are_ready(node, entries, forecasts)
+    invariant every i, forecast in forecasts { forecast.levels() == inner[i] }
+    invariant children.size == index and every i, done in children {
+      is_child_at(group.children[i], entries, inner[i], level.value(), done)
+    }
+
+    children.push(child_at(child, entries, edit forecasts[index], level))
   }
 
+  proof category_has_no_score(node, entries, inner, children)
   uncapped = try pieces.mean_piece(children, group.drop_lowest, level)
-  if group.cap is some(cap) { uncapped.held_to(cap, level) } else { uncapped }
+  spec before = uncapped
+  piece = if group.cap is some(cap) { uncapped.held_to(cap, level) } else { uncapped }
+  proof category_is_traced(node, entries, inner, children, level.value(), before, piece)
+  piece
 }
 
 fn item_piece(entry: Entry, level: Fraction) -> Piece? {
+  claim is_item_piece(entry, level.value(), result)
+
   most = try entry.score(:maximum)
   if entry.mark is not :pending { return Piece { trend: Trend.flat(most), span: Span.all() } }
-  Piece {
-    trend: Trend { level: whole(0), score: whole(0), slope: whole(1) },
-    span: Span.all(),
-  }.held_to(most, level)
+  Piece { trend: Trend.level_itself(), span: Span.all() }.held_to(most, level)
 }
 
 // A child as its category sees it. Below the level of its minimum, it just meets that minimum.
-fn child_piece(node: Node, entries: Entries, edit forecast: Forecast, level: Fraction) -> Piece? {
-  if node.weight.sign() == 0 { return none }
-  if node.minimum is some(minimum) and level.is_below(forecast.own_level) {
-    return Piece {
-      trend: Trend.flat(minimum),
-      span: Span { from: whole(0), to: forecast.own_level },
+fn child_at(node: Node, entries: Entries, edit forecast: Forecast, level: Fraction) -> Child {
+  spec levels = (old forecast).levels()
+
+  proved require is_ready(node, entries, forecast) and forecast.levels().is_right_for(node, entries)
+
+  claim is_ready(node, entries, forecast) and forecast.levels() == levels
+  claim is_child_at(node, entries, levels, level.value(), result)
+
+  var child = Child { weight: node.weight, piece: none }
+  spec var own: Piece? = none
+  if node.weight.sign() > 0 {
+    own_level = forecast.own_level
+    if node.minimum is some(minimum) and own_level.sign() > 0 and level.is_below(own_level) {
+      child.piece = Piece {
+        trend: Trend.flat(minimum),
+        span: Span { from: whole(0), to: own_level },
+      }
+    } else if piece_at(node, entries, edit forecast, level) is some(piece) {
+      spec own = piece
+      var span = copy piece.span
+      span.start_by(own_level)
+      child.piece = Piece { trend: piece.trend, span }
     }
   }
 
-  var piece = try piece_at(node, entries, edit forecast, level)
-  piece.span.start_by(forecast.own_level)
-  piece
+  proof child_is_traced(node, entries, levels, own, child)
+  child
 }

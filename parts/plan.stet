@@ -26,6 +26,11 @@ pub data Goal {
 // none if the most on every one isn't enough. It supposes that they all get scored, so make it
 // again after an excusal.
 pub fn Scorecard.plan(self, target: Fraction) -> Plan? {
+  claim (result is not none) == @results(:maximum).reaches(target)
+  claim if result is some(plan) {
+    any levels: Levels { follows_plan_rules(self, target, levels.inner, plan) }
+  }
+
   if not @results(:maximum).reaches(target) { return none }
 
   needed = if @root.minimum is some(minimum) and target.is_below(minimum) {
@@ -46,7 +51,10 @@ pub fn Scorecard.plan(self, target: Fraction) -> Plan? {
   }
 
   score = finished.results(:left_out).score else panic("a card with a plan has a score")
-  Plan { level, score, items }
+  plan = Plan { level, score, items }
+  proof ready_is_settled(@root, @entries, forecast.children)
+  prove follows_plan_rules(self, target, forecast.levels().inner, plan)
+  plan
 }
 
 // The levels that reach a node. `plan_level` is 0 if the plan's doesn't.
@@ -55,8 +63,17 @@ type Demand { plan_level: Fraction, lift: Lift? }
 // The minimum with the highest level, if that's above the plan's.
 type Lift { name: Text, level: Fraction }
 
+fn Demand.highest(self) -> read Fraction {
+  if @lift is some(lift) { lift.level } else { @plan_level }
+}
+
 // What reaches `child`, if this reaches its category.
 fn Demand.passed_to(self, child: Node, own_level: Fraction) -> Demand {
+  claim if integer(0).at_most(own_level.value()) {
+    result.highest().value()
+      == Levels { own: own_level.value(), inner: [] }.reaching(child, @highest().value())
+  }
+
   outer = if child.weight.sign() > 0 { self } else { Demand { plan_level: whole(0), lift: none } }
   takes_over = match outer.lift {
     some(lift) => not own_level.is_below(lift.level)
@@ -71,9 +88,15 @@ fn Demand.passed_to(self, child: Node, own_level: Fraction) -> Demand {
 }
 
 fn Demand.goal(self, scale: Scale) -> Goal {
+  proved require integer(0).at_most(@highest().value())
+
+  claim result.share.value() == share_at(scale, @highest().value())
+    and has_right_points(scale, result)
+
   most = scale.most_points.div(scale.out_of)
-  share = lesser(@lift?.level else @plan_level, most)
+  share = lesser(@highest(), most)
   points = lesser(Fraction.from_integer(share.mul(scale.out_of).ceil()), scale.most_points)
+  proof points_cover_share(scale, @highest().value(), points.value())
   Goal { share, points, lifted_by: if @plan_level.is_below(most) { @lift?.name } else { none } }
 }
 
@@ -88,11 +111,32 @@ fn add_goals(
   demand: Demand,
   edit goals: Map<Text, Goal>,
 ) {
-  match node.kind {
-    :item(scale) => if entries[node.name].mark is :pending { goals[node.name] = demand.goal(scale) }
-    :category(group) => for index, child in group.children {
-      inner = forecast.children[index]
-      add_goals(child, entries, inner, demand.passed_to(child, inner.own_level), edit goals)
-    }
+  spec inner = levels_of(forecast.children)
+
+  proved require are_ready(node, entries, forecast.children)
+  proved require integer(0).at_most(demand.highest().value())
+
+  claim keeps_goals(old goals, goals)
+    and if are_fair(entries, old goals) { are_fair(entries, goals) }
+  claim has_shares(node, entries, inner, demand.highest().value(), goals)
+
+  :category(group) = node.kind else {
+    entry = entries.get(node.name) else panic("every item is given an entry")
+    if entry.mark is not :pending { return }
+    if goals.has(node.name) { panic("no two items share a name") }
+    goals[node.name] = demand.goal(entry.scale)
+    return
+  }
+
+  spec level = demand.highest().value()
+  for index, child in group.children {
+    invariant keeps_goals(old goals, goals)
+      and if are_fair(entries, old goals) { are_fair(entries, goals) }
+    invariant children_have_shares(group.children, entries, inner, level, goals, index)
+
+    spec earlier = goals
+    own = forecast.children[index]
+    add_goals(child, entries, own, demand.passed_to(child, own.own_level), edit goals)
+    proof children_keep_shares(group.children, entries, inner, level, earlier, goals, index)
   }
 }

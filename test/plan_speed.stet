@@ -42,16 +42,20 @@ fn Drawing.new_category(edit self, take children: List<Node>, weight: Int, drops
 }
 
 // Each category holds ten children, and drops two.
-fn Drawing.new_tree(edit self, depth: Int) -> Node {
-  if depth == 0 { return @new_item(weight: 1) }
-  @new_category(List.filled_by(10, _ => @new_tree(depth - 1)), weight: 1, drops: 2)
+fn Drawing.new_tree(edit self) -> Node {
+  var nodes = @new_items(10_000, most_weight: 1)
+  while nodes.size > 1 {
+    nodes = nodes.chunks(10).map(ten => @new_category(ten, weight: 1, drops: 2))
+  }
+
+  nodes[0]
 }
 
 fn Drawing.outline(edit self, shape: Shape) -> Node {
   match shape {
     :weighted => @new_category(@new_items(10_000, most_weight: 100), weight: 1, drops: 0)
     :dropping => @new_category(@new_items(10_000, most_weight: 1), weight: 1, drops: 3000)
-    :grouped => @new_tree(depth: 4)
+    :grouped => @new_tree()
     :nested => {
       var inner = List<Node>()
       for _ in 0..1000 {
