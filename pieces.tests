@@ -1,8 +1,6 @@
 import ./fraction { percent, ratio }
 
-fn rising() -> Piece {
-  Piece { trend: Trend { level: whole(0), score: whole(0), slope: whole(1) }, span: Span.all() }
-}
+fn rising() -> Piece { Piece { trend: Trend.level_itself(), span: Span.all() } }
 
 fn fixed(score: Int) -> Piece {
   Piece { trend: Trend.flat(percent(score)), span: Span.all() }

@@ -207,3 +207,30 @@ test "an item that's already at its most isn't lifted" {
     ("Exam", goal(percent(100), 10)),
   ])
 }
+
+test "a level is exact on a stretch that's far too short to guess" {
+  hair = Fraction.parse("0.{"0".repeat(300)}1") else panic("it's a decimal")
+  var card = Scorecard(category("Course", [
+    item("Essay", out_of: 1, bonus: hair),
+    item("Talk", out_of: 1, bonus: hair.mul(whole(3))),
+    item("Sales", out_of: 1, bonus: whole(1).div(hair)),
+  ]))
+
+  level = whole(1).add(hair.mul(whole(2)))
+  target = whole(1).add(hair.mul(ratio(5, 3)))
+  expect card.plan(target)?.level == level
+
+  card.excuse("Talk")
+  expect card.plan(ratio(1, 4).div(hair))?.level == ratio(1, 2).div(hair).sub(whole(1).add(hair))
+}
+
+test "a minimum on what has no score asks for nothing, and one on what's dropped still lifts" {
+  unweighted = category("Extras", [item("Poster", 10, weight: whole(0))], minimum: percent(90))
+  parts = [item("Test", 10), item("Talk", 10, minimum: percent(30)), unweighted]
+  var card = Scorecard(category("Course", parts, drop_lowest: 1))
+  card.score("Test", 8)
+  expect_plan(card.plan(percent(80)), whole(0), percent(80), [
+    ("Talk", goal(percent(30), 3, "Talk")),
+    ("Poster", goal(whole(0), 0)),
+  ])
+}
