@@ -207,8 +207,6 @@ fn lowest_kept(parts: [Part], is_kept: [Bool]) -> Size {
 
   var lowest = is_kept.find(true) else panic("a mean keeps some part")
   for index, part in parts {
-    invariant is_lowest_kept(parts, is_kept, lowest, index)
-
     if is_kept[index] and part.score is some(score) and parts[lowest].score is some(least) {
       if score.is_below(least) { lowest = index }
     }

@@ -29,7 +29,6 @@ fn forecast_of(node: Node, entries: Entries) -> Forecast {
         forecast.own_level = lowest_level(child, entries, edit forecast, minimum)
       }
 
-      prove is_ready(child, entries, forecast) and forecast.levels().is_right_for(child, entries)
       children.push(forecast)
     }
   }
@@ -56,6 +55,7 @@ fn lowest_level(
 
   var left = Span.all(), level = whole(0)
   loop {
+    // The search learns new pieces, but changes no level.
     invariant is_ready(node, entries, forecast) and forecast.levels() == levels
 
     piece = piece_at(node, entries, edit forecast, level) else panic("the node has a score")
@@ -113,8 +113,6 @@ fn new_piece(
 
   var children = List<Child>()
   for index, child in group.children {
-    invariant are_ready(node, entries, forecasts)
-    invariant every i, forecast in forecasts { forecast.levels() == inner[i] }
     invariant children.size == index and every i, done in children {
       is_child_at(group.children[i], entries, inner[i], level.value(), done)
     }

@@ -130,8 +130,6 @@ fn add_goals(
 
   spec level = demand.highest().value()
   for index, child in group.children {
-    invariant keeps_goals(old goals, goals)
-      and if are_fair(entries, old goals) { are_fair(entries, goals) }
     invariant children_have_shares(group.children, entries, inner, level, goals, index)
 
     spec earlier = goals

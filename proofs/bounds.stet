@@ -83,7 +83,6 @@ proof fn line_surplus_adds_up(lines: Lines, level: Rational, end: Int) {
     rational.identities(level)
     rational.identities(lines.run)
     rational.times_commutes(integer(0), level)
-    rational.times_commutes(integer(0), lines.run)
   } else {
     last = end - 1
     weight = lines.parts[last].weight.value()
@@ -121,7 +120,6 @@ proof fn no_surplus_at_the_mean(lines: Lines) {
   alike_totals_agree(lines.parts, lines.slopes, lines.kept, size)
   line_surplus_adds_up(lines, lines.mean(), size)
   rational.times_undoes_over(total_score(lines.parts, lines.kept, size), weight)
-  rational.times_undoes_over(total_score(lines.slopes, lines.kept, size), weight)
   rational.line_scales(
     weight,
     mean_of(lines.parts, lines.kept),
@@ -130,7 +128,6 @@ proof fn no_surplus_at_the_mean(lines: Lines) {
   )
 
   total = weight.times(lines.mean())
-  prove lines.total_surplus(lines.mean(), size).plus(total) == total
   rational.identities(total)
   rational.plus_keeps_order(lines.total_surplus(lines.mean(), size), integer(0), total)
   rational.plus_keeps_order(integer(0), lines.total_surplus(lines.mean(), size), total)
@@ -308,9 +305,6 @@ pub proof fn lines_bound_the_mean(
 
   claim chosen.mean_value() is some(score) and side.holds(score, lines.mean())
 
-  unfold is_best_mean(actual, drop_lowest, chosen.is_kept, chosen.mean_value())
-  unfold selection.drops_just_the_lowest(lines.parts, drop_lowest)
-  unfold chosen.drops_just_the_lowest(actual, drop_lowest)
   alike_totals_agree(lines.parts, actual, lines.kept, actual.size)
   prove is_allowed(actual, drop_lowest, Choice { kept: lines.kept }.kept)
   prove chosen.mean_value() is not none
@@ -331,8 +325,6 @@ pub proof fn dropped_are_lowest(parts: [Part], drop_lowest: Int, selection: Sele
       }
     }
   }
-
-  unfold selection.drops_just_the_lowest(parts, drop_lowest)
 }
 
 pub proof fn options_are_ruled_out(parts: [Part], drop_lowest: Int, selection: Selection) {

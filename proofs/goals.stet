@@ -11,7 +11,6 @@ proof fn ready_is_settled(node: Node, entries: Entries, forecasts: [Forecast]) {
     prove every i, child in group.children {
       are_settled(child, entries, levels_of(forecasts)[i].inner)
     } by {
-      prove is_ready(child, entries, forecasts[i])
       ready_is_settled(child, entries, forecasts[i].children)
     }
   }
@@ -28,8 +27,6 @@ proof fn points_cover_share(scale: Scale, level: Rational, points: Rational) {
   claim share.at_most(points.over(out_of)) == share.times(out_of).at_most(points)
 
   rational.identities(out_of)
-  rational.times_commutes(share, out_of)
-  rational.over_keeps_order(most, out_of, integer(0))
   rational.over_keeps_order(most, out_of, share)
   rational.over_keeps_order(points, out_of, share)
   rational.times_keeps_order(out_of, integer(0), share)
@@ -91,6 +88,7 @@ proof fn shares_are_kept(
 
   claim has_shares(node, entries, inner, level, more)
 
+  // An item's goal is still there, and so by induction are those below a category.
   if node.kind is :category(group) {
     children_keep_shares(group.children, entries, inner, level, fewer, more, group.children.size)
   }
@@ -157,12 +155,6 @@ proof fn no_minimum_is_missed(
         rollup: trial.rollup.children[i],
       }
 
-      prove part.fits(child, entries, levels.inner) and levels.is_right_for(child, entries)
-      if child.minimum is some(minimum) {
-        unfold has_no_score(child, entries, levels.inner)
-        unfold is_lowest_level(child, entries, levels.inner, minimum.value(), levels.own)
-      }
-
       no_minimum_is_missed(child, entries, levels.inner, part, name)
     }
   }
@@ -189,12 +181,9 @@ proof fn plan_succeeds(
   claim is_success(now.root, rollup, target)
 
   level = plan.level.value()
-  needed = rational.greater(target.value(), now.root.minimum?.value() else target.value())
   trial = Trial { side: :above, level, marks: later.entries, rollup }
   earned_shares_are_kept_to(now.root, now, inner, level, plan.items, later)
-  unfold is_lowest_level(now.root, now.entries, inner, needed, level)
   prove trial.fits(now.root, now.entries, inner)
-  prove trial.is_bounded_by(needed)
   prove every name: Text { not is_missed(now.root, rollup, name) } by {
     no_minimum_is_missed(now.root, now.entries, inner, trial, name)
   }

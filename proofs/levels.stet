@@ -126,7 +126,6 @@ proof fn piece_bounds_trial(
   claim trial.is_bounded_by(piece.trend.value_at(level))
 
   looser_level_is_kept_to(node, entries, inner, trial.side, trial.level, level, trial.marks)
-  unfold traces(node, entries, inner, piece)
   prove Trial { ..trial, level }.fits(node, entries, inner)
 }
 
@@ -303,7 +302,6 @@ proof fn category_is_traced(
       Run { entries: trial.marks, outlook: Outlook { pending: :left_out } },
       rollup,
     )
-    unfold follows_category_rules(group, rollup)
     actual = Actual {
       side: trial.side,
       level: trial.level,
@@ -312,7 +310,6 @@ proof fn category_is_traced(
     }
 
     prove actual.fits(children, group.drop_lowest)
-    unfold uncapped.gives_mean(children, group.drop_lowest)
     prove rollup.selection.mean_value() is some(score)
       and trial.side.holds(score, uncapped.trend.value_at(trial.level))
   }
@@ -349,9 +346,5 @@ proof fn child_is_traced(node: Node, entries: Entries, levels: Levels, own: Piec
     }
   } by {
     unfold has_no_score(node, entries, levels.inner)
-    if own is some(wider) { unfold traces(node, entries, levels.inner, wider) }
-    if node.minimum is some(minimum) {
-      unfold is_lowest_level(node, entries, levels.inner, minimum.value(), levels.own)
-    }
   }
 }

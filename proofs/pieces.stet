@@ -33,7 +33,6 @@ proof fn order_follows_gap(lower: Trend, upper: Trend, level: Rational) {
       level,
       other,
     )
-    unfold rise(closing, level, other)
     rational.minus_keeps_order(upper.value_at(level), lower.value_at(level))
     rational.rise_can_be_zero(closing, level, other)
     rational.rises_compare(closing, level, other, crossing)
@@ -59,7 +58,6 @@ proof fn trend_rises_to(trend: Trend, score: Rational, level: Rational) {
 
   rational.rise_is_solved(slope, start, gap)
   rational.minus_undoes_plus(score, trend.score.value())
-  rational.plus_commutes(trend.score.value(), gap)
 }
 
 spec fn is_lowest_kept(parts: [Part], kept: [Bool], lowest: Int, end: Int) -> Bool {
@@ -141,7 +139,6 @@ proof fn kept_trends_give_mean(
     } by {
       trend = child.piece?.trend else never
       trend_moves(trend, start, actual.level)
-      unfold rise(trend.slope.value(), start, actual.level)
     }
 
     mean.options_are_ruled_out(actual.parts, drop_lowest, actual.selection)

@@ -7,7 +7,6 @@ pub proof fn minus_undoes_plus(x: Rational, y: Rational) {
 
   terms_swap(x, integer(-1).times(y), y)
   plus_associates(x, y, integer(-1).times(y))
-  plus_commutes(x, y)
   identities(y)
   identities(x)
 }
@@ -17,7 +16,6 @@ pub proof fn minus_keeps_order(x: Rational, y: Rational) {
   claim integer(0).at_most(x.minus(y)) == y.at_most(x)
 
   plus_keeps_order(x, y, integer(-1).times(y))
-  plus_keeps_order(y, x, integer(-1).times(y))
   identities(y)
 }
 
@@ -28,8 +26,6 @@ pub proof fn nonzero_times_undoes_over(x: Rational, divisor: Rational) {
 
   is_quotient(x)
   is_quotient(divisor)
-  cross_multiply(divisor.top, divisor.bottom, 0, 1)
-  prove divisor.top != 0
   top = x.top * divisor.bottom * divisor.top.sign()
   bottom = x.bottom * divisor.top.abs()
   multiply_quotients(divisor.top, divisor.bottom, top, bottom)
@@ -64,7 +60,6 @@ pub proof fn rise_can_be_zero(slope: Rational, start: Rational, end: Rational) {
   identities(start)
   identities(slope)
   identities(end.minus(start))
-  times_commutes(integer(0), end.minus(start))
 }
 
 pub proof fn unit_rise(end: Rational) {
@@ -81,11 +76,9 @@ pub proof fn rises_add(height: Rational, slope: Rational, a: Rational, b: Ration
   prove b.minus(a).plus(c.minus(b)) == c.minus(a) by {
     minus_undoes_plus(c, b)
     plus_associates(c.minus(b), b, integer(-1).times(a))
-    plus_commutes(b.minus(a), c.minus(b))
   }
 
   times_distributes(slope, b.minus(a), c.minus(b))
-  plus_associates(height, rise(slope, a, b), rise(slope, b, c))
 }
 
 pub proof fn rises_compare(slope: Rational, start: Rational, x: Rational, y: Rational) {
@@ -95,7 +88,6 @@ pub proof fn rises_compare(slope: Rational, start: Rational, x: Rational, y: Rat
   }
 
   plus_keeps_order(x, y, integer(-1).times(start))
-  plus_keeps_order(y, x, integer(-1).times(start))
   if slope.is_positive() {
     times_keeps_order(slope, x.minus(start), y.minus(start))
   } else if slope != integer(0) {
@@ -129,11 +121,8 @@ pub proof fn gap_closes(
 
   minus_undoes_plus(low_slope, high_slope)
   weights_add(low_slope.minus(high_slope), high_slope, end.minus(start))
-  prove rise(low_slope, start, end) == closed.plus(shared)
   plus_associates(low, closed, shared)
   plus_keeps_order(low.plus(closed), high, shared)
-  minus_undoes_plus(high, low)
-  plus_commutes(low, closed)
   plus_keeps_order(closed, high.minus(low), low)
 }
 
@@ -159,5 +148,4 @@ pub proof fn lines_add(
   weights_add(a_slope, b_slope, run)
   plus_associates(a.plus(b), a_slope.times(run), b_slope.times(run))
   terms_swap(a, b, a_slope.times(run))
-  plus_associates(a.plus(a_slope.times(run)), b, b_slope.times(run))
 }
