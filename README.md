@@ -1,7 +1,7 @@
 # scorecard
 A Stet package for course grades, supplier reviews and inspections. It rolls scores up a tree of
 weights, caps, minimums and drop-the-lowest rules in exact fractions, and says what range is still
-possible and what a pending item needs.
+possible and what the pending items need.
 
 Add it to a program with `stet add PATH/TO/THIS/FOLDER local/scorecard`.
 
@@ -18,6 +18,14 @@ fn main() {
 
   card.score("Quiz 1", 6)
   card.score("Quiz 2", ratio(17, 2))
+
+  if card.plan(percent(80)) is some(plan) {
+    Console.print("80% needs {plan.level.to_percent(2)} on the rest")  // 80% needs 78.75% on the rest
+    for name, goal in plan.items {
+      Console.print("{name}: {goal.points} points")  // Quiz 3: 8 points, and Exam: 63 points
+    }
+  }
+
   card.excuse("Quiz 3")  // The exam is still pending.
 
   if card.results(pending: :left_out).score is some(score) {
@@ -47,10 +55,20 @@ demo/main.stet is a longer example, which prints a whole table.
 | `results.reaches(target)` | Says whether the score is at least the target **and every minimum is met**. A missed minimum lowers no score, so decide passes with this. |
 | `card.range()` | Gives the `worst` and `best` final scores, the `minimums_at_risk` and the `minimums_lost`. |
 | `card.points_needed(name, target, others: :zero)` | Gives the lowest whole points that reach the target, with the other pending items as `others` says, or none if no whole points do. |
+| `card.plan(target)` | Gives what all the pending items need together: the plan's `level`, the final `score` that its points earn, and `items[name]` with each one's exact `share`, its `points` and the minimum that it's `lifted_by`. It's none if the most on every pending item isn't enough. |
 
 A `points_needed` of none doesn't always mean that the target is out of reach. By default the other
 pending items score 0, so it's none whenever that misses a minimum. A target may also need the last
 half point of an item out of 7.5, or an excusal. No final score can be above `range().best`.
+
+A plan asks one level of all the pending work, which is the lowest that reaches the target. Each minimum
+inside the card first gets a level of its own, the lowest that meets it, and what its items then earn
+eases the rest. An item's share is the highest level that reaches it, held to the most that it can
+earn, so a level above 100% asks more only of items with bonus points. Its points are that share
+rounded up to a whole number, or the most that it can earn if that's less, such as 7.5.
+
+**A plan supposes that every pending item gets scored.** It never counts on an excusal, so there may be
+no plan for a target below `range().best`. Make it again after an excusal, which can raise the shares.
 
 Make a Fraction with `percent(40)`, `ratio(2, 3)`, `whole(7)` or `Fraction.parse("7.5")`, and show it
 with `to_percent` or `to_fixed`. `out_of` and `points` can be plain Ints too. Weights are relative to
@@ -90,6 +108,15 @@ panics, and a very deep tree does (see Size).
 - A whole score for a pending item reaches the target exactly when it's at least `points_needed`,
   with the other pending items as assumed. If that's none, no whole score does.
 
+**Plans** (parts/plan_rules.stet and parts/guarantees.stet)
+- There's a plan exactly when the most on every pending item reaches the target and misses no minimum.
+  So there's one whenever some scores on those items would do that.
+- Scoring at least its share on every pending item reaches the target and misses no minimum.
+- Each minimum's level is exactly the lowest that meets it, with the levels inside it in place. The
+  plan's level is exactly the lowest that reaches the target, or the top's minimum if that's higher.
+- The plan lists just the pending items. Each share is the highest level that reaches its item, held to
+  the most that it can earn. The points are the share rounded up as above, cover it, and can be earned.
+
 **One card against another** (parts/guarantees.stet)
 - Raising an item's points lowers no category's score, and misses no minimum that was met.
 - An excused item gives the same final score, missed minimums, passes, other lines, range and points
@@ -105,19 +132,25 @@ panics, and a very deep tree does (see Size).
 
 ## What's checked at run time
 The proofs rely on two facts about Stet's libraries that are checked on every call: a sort puts its
-list in order and keeps the order of ties, and a gcd divides both numbers.
+list in order and keeps the order of ties, and a gcd divides both numbers. The proofs about plans also
+rely on a check that no item is listed twice.
 
 ## What's only tested
 - That the range's best score can really be had while items are pending, and that every minimum which
   can't be met is reported lost.
 - That a list of minimums names each once, in the order described. The proofs cover which are in it.
 - That the items' scores times their effective weights add up to the final score, unless a cap lowers it.
+- That the search for a plan's levels ends, and never panics.
+- Which minimum a plan says lifted an item, the order of its items, and its final score.
+- That an excused item gives the same plan as one that was never listed, that raising a score raises no
+  share, and that with one item pending the plan's points are the points needed.
 - The reason and the name in a `Problem`, which reason is given if several apply, and the default
   arguments.
 - Parsing and printing fractions, and that `==` holds between fractions of equal value. The proofs
   compare scores by value, but the test for equal weights uses `==`.
 - The widest and deepest cards below, which test/large.stet runs, and that large cards with long
-  fractions take seconds, which test/speed.stet checks. The timings were measured by hand.
+  fractions take seconds, which test/speed.stet and test/plan_speed.stet check. The timings were
+  measured by hand.
 
 ## Size
 There are no built-in limits. `results` takes about 0.3 ms for 100 items and 0.5 s for 100,000, and
@@ -128,6 +161,19 @@ Each new denominator makes the exact scores longer, and two things then cost mor
   up to ten million, and half of them pending, it takes about 10 s.
 - Weights with many different denominators make every effective weight long. With 20,000 such items,
   half of them pending, `results` takes about 1 s and `range` 10 s. Whole weights avoid that.
+
+These are the times for `plan`, with half the items pending and a cap and a minimum on every category.
+Unless a row says otherwise, most items have bonus points, and many have a minimum.
+
+| Card | Time |
+|-|-|
+| 100 items, in categories of 10 with drops | 5 ms |
+| 10,000 items out of up to ten million, in categories of 10, 100 or 10,000 with drops | 0.5 to 1.2 s |
+| 100,000 such items, in categories of 10 with drops | 12 s, and 2 GB |
+| 10,000 such items, whose weights have many different denominators | 8 s |
+| 10,000 items out of up to 100, nested 1,000 deep | 2 to 4 s |
+| The same nested 10,000 deep, with no bonus points or minimums on the items | 4 to 8 s |
+| The same nested 10,000 deep, with them | 20 to 40 s, and 1.6 GB |
 
 Nesting uses the stack: in a native build 10,000 levels work and 100,000 panic, so limit the depth of
 trees from untrusted input.
