@@ -1,5 +1,12 @@
 # Notes
 
+## Open question
+What should a category that counts by points drop, if its items are out of different amounts? Dropping
+the lowest score would break rule 1. With one drop, 36 of 90, 5 of 10 and 10 of 10 make 75%. Raise the
+36 to 54, and the 5 is dropped in its place, which makes 64%. So such a category is refused for now, as
+one with unequal weights is. It could instead drop whichever items leave the highest score. That keeps
+rule 1, but those aren't always the lowest.
+
 ## Rules that must always hold
 1. Raising an item's score never lowers the score of any category above it.
 2. An excused item gives the same result as one that was never listed. That covers the scores, the
@@ -15,6 +22,8 @@
 10. No lower level would do, for a plan or for any minimum, and I'm never told that there's no plan
     when some scores would reach my target.
 11. Raising a score that I already have never raises a share.
+12. Before its cap, a category that counts by points scores exactly the points earned over the points
+    possible on the items that it keeps, with their weights applied.
 
 ## Other rules
 - A category never drops its last child, however many it's told to drop.
@@ -23,12 +32,17 @@
 - Only the child that a category drops is flagged as dropped, and not what's inside it. A child with
   no score or a weight of 0 uses up no drop, and is never flagged.
 - A category that drops is refused unless all its children have equal weights.
+- If it also counts by points, it's refused as `unequal_out_of` unless its items are all out of the
+  same amount. They may differ if their weights are 0, or if it drops all but one of those listed, since
+  rule 1 is safe then.
+- A category that counts by points and is given a category is refused as `category_among_points`, even
+  if that child is empty or has a weight of 0. Any other reason that `category` has comes first.
 - A category in which nothing counts has no score and no minimum to meet, and its weight goes to its
   siblings.
 - A minimum above 100% is refused even if bonus points could reach it, since a bonus is never
   required. That limit and the cap's are exact, and apply at a weight of 0 and to an empty category.
 - A minimum that's above both 100% and its cap is refused as `minimum_above_full_marks`. If `item` or
-  `category` has any other reason to refuse, it gives that one.
+  `category` has any other reason to refuse, apart from `category_among_points`, it gives that one.
 - A minimum applies after the cap, and still applies to what's dropped or has a weight of 0.
 - A cap changes no effective weight. Everything inside a dropped category has an effective weight of
   0. The weights follow the drops, so they depend on how pending items are treated.
