@@ -2,7 +2,9 @@
 
 part of scorecard
 
-// An item or a category.
+// An item or a category. In a category that counts by points, an item's weight is the one that it
+// was given times its `out_of`, which makes the weighted mean the points earned over those
+// possible.
 pub type Node { name: Text, weight: Fraction, minimum: Fraction?, kind: Kind }
   claim not is_above(@minimum, integer(1))
   claim if @kind is :category(group) { not is_above(@minimum, group.cap?.value()) }
@@ -16,8 +18,8 @@ type Scale { out_of: Fraction, most_points: Fraction }
 
 type Category { children: List<Node>, drop_lowest: Int, cap: Fraction? }
   claim @drop_lowest >= 0 and integer(0).at_most(mean.value_of(@cap))
-  claim if @drop_lowest > 0 {
-    every child in @children { child.weight == @children[0].weight }
+  claim if 0 < @drop_lowest < @children.size - 1 {
+    every child in @children { child.weight.value() == @children[0].weight.value() }
   }
 
 // Describes something that gets a mark. Its score is its points divided by `out_of`, and it can
@@ -46,15 +48,20 @@ pub fn item(
   points = out_of.to_fraction()
   if points.sign() <= 0 { fail Problem { name, reason: :out_of_not_positive } }
   if bonus.sign() < 0 { fail Problem { name, reason: :negative_bonus } }
+  check_heading(name, weight, minimum, cap: none)
 
   proof rational.adding_never_lowers(points.value(), bonus.value())
   scale = Scale { out_of: points, most_points: points.add(bonus) }
-  checked_node(name, weight, minimum, :item(scale))
+  Node { name, weight, minimum, kind: :item(scale) }
 }
 
 // Describes a group whose score is the weighted mean of its children's. It first drops its
 // `drop_lowest` worst children, though it always keeps one, and then holds the mean to `cap`.
 // Its minimum can't be above 100% or above `cap`. The caps further down aren't looked at.
+//
+// With `by_points`, it holds only items, and its mean is the points earned over the points
+// possible, each times its item's weight. To drop some of them and keep several, it needs them all
+// to be out of the same amount.
 pub fn category(
   name: Str,
   take children: List<Node>,
@@ -62,6 +69,7 @@ pub fn category(
   drop_lowest: Int = 0,
   cap: Fraction? = none,
   minimum: Fraction? = none,
+  by_points: Bool = false,
 ) -> Node fails Problem {
   spec given = old children
   spec is_even = every child in given { child.weight == given[0].weight }
@@ -69,11 +77,12 @@ pub fn category(
   claim succeeds
     == ((drop_lowest == 0 or (drop_lowest > 0 and is_even))
       and not (is_negative(weight) or is_negative(cap) or is_negative(minimum))
-      and not (is_above(minimum, integer(1)) or is_above(minimum, cap?.value())))
+      and not (is_above(minimum, integer(1)) or is_above(minimum, cap?.value()))
+      and (not by_points or can_count_by_points(given, drop_lowest)))
   claim if succeeds {
     result.has_heading(name, weight, minimum)
       and result.kind is :category(made)
-      and made.children == given
+      and (if by_points { are_by_points(given, made.children) } else { made.children == given })
       and made.drop_lowest == drop_lowest
       and made.cap == cap
   }
@@ -86,21 +95,60 @@ pub fn category(
     fail Problem { name, reason: :unequal_weights }
   }
 
-  group = Category { children, drop_lowest, cap }
-  checked_node(name, weight, minimum, :category(group))
+  // By points, a larger item is a heavier one. That's harmless if only the best item is kept.
+  if by_points and 0 < drop_lowest < children.size - 1 and differ_in_size(children) {
+    fail Problem { name, reason: :unequal_out_of }
+  }
+
+  check_heading(name, weight, minimum, cap)
+  if by_points { weigh_by_points(name, edit children) }
+  Node { name, weight, minimum, kind: :category(Category { children, drop_lowest, cap }) }
 }
 
-fn checked_node(name: Str, take weight: Fraction, minimum: Fraction?, take kind: Kind) -> Node {
+// Whether the items that have some weight are out of different amounts.
+fn differ_in_size(children: [Node]) -> Bool {
+  sizes = children.filter_map(child => if child.weight.sign() > 0 { child.out_of() } else { none })
+  sizes.any(size => size != sizes[0])
+}
+
+fn weigh_by_points(name: Str, edit children: List<Node>) {
+  for edit child in children {
+    out_of = child.out_of() else fail Problem { name, reason: :category_among_points }
+    child.weight = child.weight.mul(out_of)
+  }
+}
+
+// It's none for a category.
+fn Node.out_of(self) -> Fraction? {
+  if @kind is :item(scale) { scale.out_of } else { none }
+}
+
+fn check_heading(name: Str, weight: Fraction, minimum: Fraction?, cap: Fraction?) {
   if weight.sign() < 0 { fail Problem { name, reason: :negative_weight } }
   if minimum is some(least) {
     if least.sign() < 0 { fail Problem { name, reason: :negative_minimum } }
     if whole(1).is_below(least) { fail Problem { name, reason: :minimum_above_full_marks } }
-    if kind is :category(group) and group.cap is some(cap) and cap.is_below(least) {
+    if cap is some(limit) and limit.is_below(least) {
       fail Problem { name, reason: :minimum_above_cap }
     }
   }
+}
 
-  Node { name, weight, minimum, kind }
+// They're all items. If some are dropped and several kept, those with weight are of one size.
+spec fn can_count_by_points(children: [Node], drop_lowest: Int) -> Bool {
+  (every child in children { child.kind is :item(_) })
+    and (not 0 < drop_lowest < children.size - 1 or every child in children {
+      not child.weight.value().is_positive() or child.out_of() == children[0].out_of()
+    })
+}
+
+// `made` is the items that were given, with each one's weight multiplied by its `out_of`.
+spec fn are_by_points(given: [Node], made: [Node]) -> Bool {
+  made.size == given.size and every i, child in given {
+    child.kind is :item(scale)
+      and made[i] == Node { ..child, weight: made[i].weight }
+      and made[i].weight.value() == child.weight.value().times(scale.out_of.value())
+  }
 }
 
 spec fn Node.has_heading(self, name: Str, weight: Fraction, minimum: Fraction?) -> Bool {

@@ -17,6 +17,8 @@ pub table Reason           | wording: Str {
   not_pending              | "isn't pending"
   minimum_above_full_marks | "has a minimum above 100%"
   minimum_above_cap        | "has a minimum above its cap"
+  unequal_out_of           | "counts by points and drops its lowest items, so they need equal sizes"
+  category_among_points    | "counts by points, so it can't hold a category"
 }
 
 pub Problem is Shown {
