@@ -2,17 +2,21 @@
 
 import scorecard { Assumption, Line }
 import scorecard/fraction { Fraction, whole }
-import ./samples { Group, Recipe, Sample }
+import ./samples { Group, Leaf, Recipe, Sample }
 
 fn score_of(sample: Sample, pending: Assumption) -> Fraction? {
   match sample.shape {
     :group(group) => group_score(group, pending)
-    :leaf(leaf) => match (leaf.mark, pending) {
-      (:scored(points), _) => points.div(leaf.out_of)
-      (:excused, _) | (:pending, :left_out) => none
-      (:pending, :zero) => whole(0)
-      (:pending, :maximum) => leaf.most_points().div(leaf.out_of)
-    }
+    :leaf(leaf) => points_of(leaf, pending)?.div(leaf.out_of)
+  }
+}
+
+fn points_of(leaf: Leaf, pending: Assumption) -> Fraction? {
+  match (leaf.mark, pending) {
+    (:scored(points), _) => points
+    (:excused, _) | (:pending, :left_out) => none
+    (:pending, :zero) => whole(0)
+    (:pending, :maximum) => leaf.most_points()
   }
 }
 
@@ -53,9 +57,36 @@ fn mean_of(kept: [Weighted]) -> Fraction? {
   score
 }
 
+// The points earned and the points possible on the items that are kept.
+fn totals_of(group: Group, kept: [Weighted], pending: Assumption) -> (Fraction, Fraction) {
+  var earned = whole(0), possible = whole(0)
+  for child in group.children {
+    if not kept.any(other => other.name == child.name) { continue }
+    :leaf(leaf) = child.shape else panic("only items count by points")
+    points = points_of(leaf, pending) else panic("an item that's kept has points")
+    earned = earned.add(child.weight.mul(points))
+    possible = possible.add(child.weight.mul(leaf.out_of))
+  }
+
+  (earned, possible)
+}
+
+fn share_in(group: Group, name: Str, kept: [Weighted], pending: Assumption) -> Fraction {
+  if not group.by_points or kept.is_empty() { return share_of(name, kept) }
+  (_, own) = totals_of(group, kept.filter(child => child.name == name), pending)
+  (_, possible) = totals_of(group, kept, pending)
+  own.div(possible)
+}
+
+fn uncapped_score(group: Group, kept: [Weighted], pending: Assumption) -> Fraction? {
+  if not group.by_points or kept.is_empty() { return mean_of(kept) }
+  (earned, possible) = totals_of(group, kept, pending)
+  earned.div(possible)
+}
+
 fn group_score(group: Group, pending: Assumption) -> Fraction? {
   (kept, _) = split_children(group, pending)
-  score = try mean_of(kept)
+  score = try uncapped_score(group, kept, pending)
   if group.cap is some(cap) and cap.is_below(score) { cap } else { score }
 }
 
@@ -95,11 +126,10 @@ fn lines_of(
   :group(group) = sample.shape else return [(sample.name, line)]
 
   (kept, dropped) = split_children(group, pending)
-  var lines: List<(Text, Line)> = [
-    (sample.name, Line { ..line, is_item: false, is_capped: score != mean_of(kept) }),
-  ]
+  is_capped = score != uncapped_score(group, kept, pending)
+  var lines: List<(Text, Line)> = [(sample.name, Line { ..line, is_item: false, is_capped })]
   for child in group.children {
-    weight = effective_weight.mul(share_of(child.name, kept))
+    weight = effective_weight.mul(share_in(group, child.name, kept, pending))
     is_out = dropped.any(other => other.name == child.name)
     lines.append(lines_of(child, pending, depth + 1, weight, is_out))
   }

@@ -2,7 +2,7 @@
 
 import random
 import scorecard { Mark, Node, Scorecard, category, item }
-import scorecard/fraction { Fraction, ratio }
+import scorecard/fraction { Fraction, ratio, whole }
 
 pub type Small = Int where 0 <= it <= 3
 pub type OutOf = Int where 1 <= it <= 7
@@ -15,7 +15,7 @@ pub type Drawn = scored(u8) | excused | pending
 pub data Sample { name: Text, weight: Fraction, minimum: Fraction?, shape: Shape }
 pub type Shape = leaf(Leaf) | group(Group)
 pub data Leaf { out_of: Fraction, bonus: Fraction, mark: Mark }
-pub data Group { children: List<Sample>, drop_lowest: Int, cap: Fraction? }
+pub data Group { children: List<Sample>, drop_lowest: Int, cap: Fraction?, by_points: Bool }
 
 // A step adds an item, or gathers the last few nodes into a category.
 pub type Step = add(NewItem) | gather(NewCategory)
@@ -30,15 +30,18 @@ pub data NewItem {
   mark: Drawn,
 }
 
+// It counts by points only if it asks to and gathers nothing but items.
 pub data NewCategory {
   weight: Small,
   minimum: Quarters?,
   child_count: Quarters,
   drop_lowest: Small,
   cap: Quarters?,
+  by_points: Bool,
 }
 
-pub data Recipe { steps: List<Step>, drop_lowest: Small, has_minimums: Bool } where steps.size <= 14
+pub data Recipe { steps: List<Step>, drop_lowest: Small, has_minimums: Bool, by_points: Bool }
+  where steps.size <= 14
 
 // Generated recipes seldom have a plan that asks for much. In these, half the items are pending,
 // the rest score well, and most minimums are in reach.
@@ -50,7 +53,9 @@ pub fn midterm_recipe(seed: u64) -> Recipe {
     if index > 1 and rng.below(3) == 0 {
       cap: Quarters? = if rng.below(3) == 0 { rng.between(3, 5) } else { none }
       child_count = rng.between(1, 4)
-      Step.gather(NewCategory { weight, minimum, child_count, drop_lowest: rng.below(3), cap })
+      drop_lowest = rng.below(3)
+      by_points = rng.below(2) == 0
+      Step.gather(NewCategory { weight, minimum, child_count, drop_lowest, cap, by_points })
     } else {
       out_of = rng.between(1, 7)
       scored = Drawn.scored(u8(rng.between(out_of, 2 * out_of)))
@@ -73,7 +78,7 @@ pub fn midterm_recipe(seed: u64) -> Recipe {
     }
   })
 
-  Recipe { steps, drop_lowest: rng.below(2), has_minimums: true }
+  Recipe { steps, drop_lowest: rng.below(2), has_minimums: true, by_points: rng.below(2) == 0 }
 }
 
 pub fn Recipe.sample(self) -> Sample {
@@ -83,7 +88,8 @@ pub fn Recipe.sample(self) -> Sample {
       :add(new) => (new.weight, minimum_of(new.minimum, none), new.shape())
       :gather(new) => {
         children = nodes.split_off(max(nodes.size - new.child_count, 0))
-        (new.weight, minimum_of(new.minimum, new.cap), group_of(children, new.drop_lowest, new.cap))
+        group = group_of(children, new.drop_lowest, new.cap, new.by_points)
+        (new.weight, minimum_of(new.minimum, new.cap), group)
       }
     }
 
@@ -91,7 +97,7 @@ pub fn Recipe.sample(self) -> Sample {
     nodes.push(Sample { name: "n{index}", weight: weight_of(weight), minimum: least, shape })
   }
 
-  shape = group_of(nodes, @drop_lowest, none)
+  shape = group_of(nodes, @drop_lowest, none, @by_points)
   Sample { name: "root", weight: weight_of(0), minimum: none, shape }
 }
 
@@ -118,12 +124,24 @@ fn NewItem.shape(self) -> Shape {
 
 pub fn Leaf.most_points(self) -> Fraction { @out_of.add(@bonus) }
 
-fn group_of(nodes: [Sample], drop_lowest: Int, cap: Quarters?) -> Shape {
+fn group_of(nodes: [Sample], drop_lowest: Int, cap: Quarters?, asks_for_points: Bool) -> Shape {
+  by_points = asks_for_points and nodes.all(node => node.shape is :leaf(_))
+  needs_one_size = by_points and 0 < drop_lowest < nodes.size - 1 and nodes[0].weight != whole(0)
   children = nodes.map(node => {
-    Sample { ..node, weight: if drop_lowest > 0 { nodes[0].weight } else { node.weight } }
+    weight = if drop_lowest > 0 { nodes[0].weight } else { node.weight }
+    shape = if needs_one_size { resized(node.shape, like: nodes[0].shape) } else { node.shape }
+    Sample { ..node, weight, shape }
   })
 
-  :group(Group { children, drop_lowest, cap: quarters(cap) })
+  :group(Group { children, drop_lowest, cap: quarters(cap), by_points })
+}
+
+// An item with the same score, out of the same amount as the other.
+fn resized(shape: Shape, like: Shape) -> Shape {
+  (:leaf(leaf), :leaf(other)) = (shape, like) else panic("only items have a size")
+  factor = other.out_of.div(leaf.out_of)
+  mark: Mark = if leaf.mark is :scored(points) { :scored(points.mul(factor)) } else { leaf.mark }
+  :leaf(Leaf { out_of: other.out_of, bonus: leaf.bonus.mul(factor), mark })
 }
 
 pub fn Sample.leaves(self) -> List<(Text, Leaf)> {
@@ -144,7 +162,7 @@ fn Sample.node(self) -> Node {
     :leaf(leaf) => item(@name, leaf.out_of, @weight, leaf.bonus, @minimum)
     :group(group) => {
       children = group.children.map(child => child.node())
-      category(@name, children, @weight, group.drop_lowest, group.cap, @minimum)
+      category(@name, children, @weight, group.drop_lowest, group.cap, @minimum, group.by_points)
     }
   }
 }
