@@ -9,7 +9,7 @@ import scorecard/fraction { Fraction, percent, ratio, whole }
 // That's about ten times what the slowest plan should take.
 const limits = tasks.Limits { cpu: :total(30s) }
 
-type Shape = weighted | dropping | grouped | nested
+type Shape = weighted | dropping | by_points | grouped | nested
 
 // Draws items, and keeps the marks that they're to be given.
 type Drawing { rng: random.Rng, most_out_of: Int, name_count: Int = 0, marks: Map<Text, Int> }
@@ -55,6 +55,10 @@ fn Drawing.outline(edit self, shape: Shape) -> Node {
   match shape {
     :weighted => @new_category(@new_items(10_000, most_weight: 100), weight: 1, drops: 0)
     :dropping => @new_category(@new_items(10_000, most_weight: 1), weight: 1, drops: 3000)
+    :by_points => {
+      items = @new_items(10_000, most_weight: 100)
+      category(@new_name(), items, cap: percent(105), minimum: percent(60), by_points: true)
+    }
     :grouped => @new_tree()
     :nested => {
       var inner = List<Node>()

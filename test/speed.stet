@@ -12,7 +12,7 @@ const depth = 10_000
 // That's about ten times what the slowest call should take.
 const limits = tasks.Limits { cpu: :total(30s) }
 
-type Shape = weighted | dropping | grouped | nested
+type Shape = weighted | dropping | by_points | grouped | nested
 
 // Draws items, and keeps the marks that they're to be given.
 type Drawing { rng: random.Rng, most_out_of: Int, item_count: Int = 0, marks: Map<Text, Int> }
@@ -36,6 +36,7 @@ fn Drawing.outline(edit self, shape: Shape) -> Node {
   match shape {
     :weighted => category("Work", @new_items(width, is_weighted: true))
     :dropping => category("Work", @new_items(width, is_weighted: false), drop_lowest: width / 2)
+    :by_points => category("Work", @new_items(width, is_weighted: true), by_points: true)
     :grouped => {
       groups =
         List.filled_by(width / 10, i => category("Group {i}", @new_items(10, is_weighted: true)))
