@@ -323,8 +323,11 @@ spec fn is_dropped(parts: [Part], kept: [Bool], index: Int) -> Bool {
   parts[index].must_count() and not kept[index]
 }
 
+// The weights have to be equal, unless none of the parts is dropped, or all but one are.
 pub spec fn can_drop(parts: [Part], drop_lowest: Int) -> Bool {
-  drop_lowest == 0 or (drop_lowest > 0 and every part in parts { part.weight == parts[0].weight })
+  drop_lowest >= 0
+    and (not 0 < drop_lowest < parts.size - 1
+      or every part in parts { part.weight.value() == parts[0].weight.value() })
 }
 
 pub spec fn Part.is_counted(self) -> Bool { @score is not none and @weight.value().is_positive() }

@@ -267,7 +267,8 @@ pub spec fn Piece.rises_to(self, score: Rational, level: Rational) -> Bool {
 pub spec fn can_be_averaged(children: [Child], drop_lowest: Int) -> Bool {
   drop_lowest >= 0 and every child in children {
     (child.piece is none or child.weight.value().is_positive())
-      and (drop_lowest == 0 or child.weight == children[0].weight)
+      and (not 0 < drop_lowest < children.size - 1
+        or child.weight.value() == children[0].weight.value())
   }
 }
 

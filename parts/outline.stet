@@ -6,7 +6,7 @@ part of scorecard
 // was given times its `out_of`, which makes the weighted mean the points earned over those
 // possible.
 pub type Node { name: Text, weight: Fraction, minimum: Fraction?, kind: Kind }
-  claim not is_above(@minimum, integer(1))
+  claim not is_negative(@weight) and not is_above(@minimum, integer(1))
   claim if @kind is :category(group) { not is_above(@minimum, group.cap?.value()) }
 
 type Kind = item(Scale) | category(Category)
@@ -101,7 +101,16 @@ pub fn category(
   }
 
   check_heading(name, weight, minimum, cap)
-  if by_points { weigh_by_points(name, edit children) }
+  if by_points {
+    weigh_by_points(name, edit children)
+    prove every child in given {
+      integer(0).times(mean.value_of(child.out_of())) == integer(0)
+    } by {
+      rational.identities(mean.value_of(child.out_of()))
+      rational.times_commutes(integer(0), mean.value_of(child.out_of()))
+    }
+  }
+
   Node { name, weight, minimum, kind: :category(Category { children, drop_lowest, cap }) }
 }
 
@@ -112,8 +121,19 @@ fn differ_in_size(children: [Node]) -> Bool {
 }
 
 fn weigh_by_points(name: Str, edit children: List<Node>) {
-  for edit child in children {
+  spec given = old children
+
+  claim succeeds == every child in given { child.kind is :item(_) }
+  claim if succeeds { are_by_points(given, children) }
+
+  for index, edit child in children {
+    invariant are_by_points(given[..index], children[..index])
+    invariant children.size == given.size
+      and every i in index..given.size { children[i] == given[i] }
+
     out_of = child.out_of() else fail Problem { name, reason: :category_among_points }
+    proof rational.scaling_never_reverses(child.weight.value(), integer(0), out_of.value())
+    proof rational.identities(child.weight.value())
     child.weight = child.weight.mul(out_of)
   }
 }

@@ -99,7 +99,7 @@ pub proof fn mean_lies_between(a: Rational, low: Rational, b: Rational, high: Ra
   over_keeps_order(total, a.plus(b), high)
 }
 
-proof fn scaling_never_reverses(factor: Rational, x: Rational, y: Rational) {
+pub proof fn scaling_never_reverses(factor: Rational, x: Rational, y: Rational) {
   require integer(0).at_most(factor), x.at_most(y)
 
   claim factor.times(x).at_most(factor.times(y))

@@ -259,6 +259,7 @@ proof fn any_choice_is_below(
   require has_no_options(actual), is_allowed(actual, drop_lowest, kept)
   require can_drop(lines.parts, drop_lowest), drop_lowest == 0 or lines.split_at(border)
   require drops_used(actual, kept, actual.size) == drops
+  require drop_lowest == 0 or drop_lowest < actual.size - 1
 
   claim mean_of(actual, kept).at_most(lines.mean())
 
@@ -288,6 +289,30 @@ proof fn any_choice_is_below(
   mean_by_surplus(actual, kept, level)
 }
 
+// If only one line is kept, it's the mean and is above all the others, whatever their weights.
+proof fn one_line_bounds_all(lines: Lines, border: Rational, actual: [Part], kept: [Bool]) {
+  require lines.are_valid(), lines.bound_scores(:below, actual), lines.split_at(border)
+  require lines.kept.count_of(true) == 1, keeps_only_counted(actual, kept), kept.has(true)
+
+  claim mean_of(actual, kept).at_most(lines.mean())
+
+  best = lines.kept.find(true) else never
+  prove every i in 0..actual.size { lines.kept[i] == (i == best) }
+  mean_of_one_part(lines.parts, lines.kept, best)
+  mean_of_one_part(lines.slopes, lines.kept, best)
+  mean_is_at_most(actual, kept, lines.bound(best))
+}
+
+proof fn mean_of_one_part(parts: [Part], kept: [Bool], index: Int) {
+  require keeps_only_counted(parts, kept), 0 <= index < parts.size, kept[index]
+  require every i in 0..parts.size { i == index or not kept[i] }
+
+  claim mean_of(parts, kept) == value_of(parts[index].score)
+
+  mean_is_at_least(parts, kept, value_of(parts[index].score))
+  mean_is_at_most(parts, kept, value_of(parts[index].score))
+}
+
 pub proof fn lines_bound_the_mean(
   lines: Lines,
   selection: Selection,
@@ -310,6 +335,9 @@ pub proof fn lines_bound_the_mean(
   prove chosen.mean_value() is not none
   if side is :above {
     same_choice_is_above(lines, actual)
+  } else if drop_lowest > 0 and drop_lowest >= actual.size - 1 {
+    drops_leave_the_kept(lines.parts, lines.kept, actual.size)
+    one_line_bounds_all(lines, border, actual, chosen.is_kept)
   } else {
     any_choice_is_below(lines, drop_lowest, border, actual, chosen.is_kept)
   }

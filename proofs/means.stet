@@ -111,6 +111,38 @@ proof fn score_is_at_least(parts: [Part], kept: [Bool], level: Rational, end: In
   }
 }
 
+proof fn mean_is_at_most(parts: [Part], kept: [Bool], level: Rational) {
+  require keeps_only_counted(parts, kept), kept.has(true)
+  require every i, part in parts {
+    if kept[i] { value_of(part.score).at_most(level) }
+  }
+
+  claim mean_of(parts, kept).at_most(level)
+
+  no_surplus_above(parts, kept, level, parts.size)
+  mean_by_surplus(parts, kept, level)
+}
+
+proof fn no_surplus_above(parts: [Part], kept: [Bool], level: Rational, end: Int) {
+  require 0 <= end <= parts.size, keeps_only_counted(parts, kept)
+  require every i, part in parts {
+    if kept[i] { value_of(part.score).at_most(level) }
+  }
+
+  claim total_surplus(parts, kept, level, end).at_most(integer(0))
+
+  if end > 0 {
+    no_surplus_above(parts, kept, level, end - 1)
+    rational.identities(integer(0))
+    rational.sums_keep_order(
+      total_surplus(parts, kept, level, end - 1),
+      integer(0),
+      if_kept(kept[end - 1], surplus(parts[end - 1], level)),
+      integer(0),
+    )
+  }
+}
+
 pub spec fn Part.agrees_with(self, other: Part) -> Bool {
   @weight == other.weight
     and @score?.value() == other.score?.value()

@@ -183,7 +183,7 @@ proof fn surplus_sign(part: Part, level: Rational) {
 }
 
 proof fn surplus_grows(a: Part, b: Part, level: Rational) {
-  claim if a.weight == b.weight
+  claim if a.weight.value() == b.weight.value()
       and a.weight.value().is_positive()
       and value_of(a.score).at_most(value_of(b.score)) {
     surplus(a, level).at_most(surplus(b, level))
@@ -388,6 +388,10 @@ proof fn no_choice_is_better(
   size = parts.size
   price = least_surplus(parts, required, level, size)
   no_drops_used(parts, required, size)
+  prove if drop_lowest >= size - 1 { price == integer(0) } by {
+    if required.find(true) is some(best) { last_part_is_the_best(parts, required, kept, best) }
+  }
+
   prove every i in 0..size {
     if is_dropped(parts, required, i) and price != integer(0) {
       surplus(parts[i], level).at_most(price)
@@ -412,6 +416,32 @@ proof fn no_choice_is_better(
 
   mean_by_surplus(parts, kept, level)
   mean_by_surplus(parts, other, level)
+}
+
+// If every other part is dropped, the one that's left is at least the mean of any of them.
+proof fn last_part_is_the_best(parts: [Part], required: [Bool], kept: [Bool], best: Int) {
+  require drops_the_lowest(parts, required), keeps_only_counted(parts, kept), kept.has(true)
+  require 0 <= best < parts.size, required[best]
+  require drops_used(parts, required, parts.size) >= parts.size - 1
+
+  claim every i in 0..parts.size { i == best or not required[i] }
+  claim mean_of(parts, kept).at_most(value_of(parts[best].score))
+
+  all_others_are_dropped(parts, required, best, parts.size)
+  mean_is_at_most(parts, kept, value_of(parts[best].score))
+}
+
+proof fn all_others_are_dropped(parts: [Part], kept: [Bool], index: Int, end: Int) {
+  spec others = end - Int(index < end)
+
+  require 0 <= end <= parts.size, kept.size == parts.size, 0 <= index < parts.size, kept[index]
+
+  claim drops_used(parts, kept, end) <= others
+  claim if drops_used(parts, kept, end) == others {
+    every i in 0..end { i == index or is_dropped(parts, kept, i) }
+  }
+
+  if end > 0 { all_others_are_dropped(parts, kept, index, end - 1) }
 }
 
 // This is `adds_helpful` once every candidate has been seen, by position and not by rank.
