@@ -292,7 +292,7 @@ pub spec fn total_weight(parts: [Part], kept: [Bool], end: Int) -> Rational {
   if kept[end - 1] { earlier.plus(parts[end - 1].weight.value()) } else { earlier }
 }
 
-spec fn total_score(parts: [Part], kept: [Bool], end: Int) -> Rational {
+pub spec fn total_score(parts: [Part], kept: [Bool], end: Int) -> Rational {
   require 0 <= end <= parts.size, kept.size == parts.size
 
   if end == 0 { return integer(0) }

@@ -6,9 +6,9 @@ pub module
 
 part parts/outline, parts/problem, parts/marks, parts/rollup, parts/results, parts/needed
 part parts/levels, parts/plan
-part parts/rules, parts/line_rules, parts/plan_rules, parts/guarantees
+part parts/rules, parts/line_rules, parts/plan_rules, parts/point_rules, parts/guarantees
 part proofs/comparison, proofs/excusal, proofs/lines, proofs/minimums, proofs/names
-part proofs/goals, proofs/levels, proofs/search, proofs/weights
+part proofs/goals, proofs/levels, proofs/points, proofs/search, proofs/weights
 
 import big { Integer }
 import ./fraction { Amount, Fraction, whole }

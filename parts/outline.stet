@@ -106,8 +106,7 @@ pub fn category(
     prove every child in given {
       integer(0).times(mean.value_of(child.out_of())) == integer(0)
     } by {
-      rational.identities(mean.value_of(child.out_of()))
-      rational.times_commutes(integer(0), mean.value_of(child.out_of()))
+      rational.zero_is_absorbing(mean.value_of(child.out_of()))
     }
   }
 

@@ -9,6 +9,14 @@ pub proof fn terms_swap(x: Rational, y: Rational, z: Rational) {
   plus_associates(x, z, y)
 }
 
+pub proof fn zero_is_absorbing(x: Rational) {
+  claim integer(0).times(x) == integer(0) and integer(0).over(x) == integer(0)
+
+  identities(x)
+  times_commutes(integer(0), x)
+  if x.top != 0 { cross_multiply(0, integer(0).bottom * x.top.abs(), 0, 1) }
+}
+
 pub proof fn sums_keep_order(a: Rational, b: Rational, c: Rational, d: Rational) {
   require a.at_most(b), c.at_most(d)
 

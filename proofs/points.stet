@@ -1,0 +1,186 @@
+// Why weighing each item by its `out_of` makes the mean the points earned over those possible.
+
+part of scorecard
+
+proof fn points_are_totaled_inside(
+  tally: Tally,
+  node: Node,
+  rollup: Rollup,
+  made: Node,
+  items: [Node],
+  cap: Fraction?,
+) {
+  require tally.describes(node, rollup), is_inside(made, node)
+  require made.kind is :category(given)
+    and are_by_points(items, given.children)
+    and given.cap == cap
+
+  claim tally.explains(made.name, items, cap)
+
+  if made == node {
+    category_totals_points(tally, node, rollup, items)
+  } else {
+    prove every i, child in children_of(node) {
+      if is_inside(made, child) { tally.explains(made.name, items, cap) }
+    } by {
+      points_are_totaled_inside(tally, child, rollup.children[i], made, items, cap)
+    }
+  }
+}
+
+spec fn Tally.describes(self, node: Node, rollup: Rollup) -> Bool {
+  follows_rules(node, @entries, Outlook { pending: @pending }, rollup)
+    and is_reported(node, rollup, @lines)
+    and has_scales(node, @entries)
+}
+
+proof fn category_totals_points(tally: Tally, node: Node, rollup: Rollup, items: [Node]) {
+  require tally.describes(node, rollup)
+  require node.kind is :category(given) and are_by_points(items, given.children)
+
+  claim node.kind is :category(described) and tally.explains(node.name, items, described.cap)
+
+  :category(group) = node.kind else never
+  kept = rollup.selection.is_kept
+  run = Run { entries: tally.entries, outlook: Outlook { pending: tally.pending } }
+  drops_are_exact(node, run, rollup)
+  prove rollup.selection.adds_up(parts_of(rollup))
+  prove every i, item in items { tally.counts_as(item, parts_of(rollup)[i], kept[i]) } by {
+    prove tally.describes(group.children[i], rollup.children[i])
+    prove is_placed(tally.lines.get(item.name), tally.lines[node.name], rollup, i)
+    item_counts_as_part(tally, item, rollup.children[i].part, kept[i])
+  }
+
+  tally_matches_totals(tally, items, parts_of(rollup), kept, items.size)
+  unfold follows_category_rules(group, rollup)
+  possible = tally.total_possible(items, items.size)
+  rational.zero_is_absorbing(possible)
+  prove every i, item in items {
+    tally.lines.get(item.name)?.effective_weight.value()
+      == tally.lines[node.name].effective_weight.value().times(tally.possible(item).over(possible))
+  } by {
+    prove is_placed(tally.lines.get(item.name), tally.lines[node.name], rollup, i)
+    prove tally.counts_as(item, parts_of(rollup)[i], kept[i])
+  }
+}
+
+// The item adds to the points what its part adds to the mean's totals.
+spec fn Tally.counts_as(self, item: Node, part: Part, is_kept: Bool) -> Bool {
+  weight = if is_kept { part.weight.value() } else { integer(0) }
+  @possible(item) == weight
+    and @earned(item) == if is_kept { weight.times(mean.value_of(part.score)) } else { integer(0) }
+}
+
+proof fn item_counts_as_part(tally: Tally, item: Node, part: Part, is_kept: Bool) {
+  require tally.entries.get(item.name) is some(given)
+    and item.kind == :item(given.scale)
+    and part.weight.value() == item.weight.value().times(given.scale.out_of.value())
+    and follows_item_rules(given, Outlook { pending: tally.pending }, part)
+  require tally.lines.get(item.name)?.is_dropped == (part.is_counted() and not is_kept)
+  require part.is_counted() or not is_kept
+
+  claim tally.counts_as(item, part, is_kept)
+
+  entry = tally.entries[item.name]
+  weight = item.weight.value()
+  out_of = entry.scale.out_of.value()
+  points = points_of(entry, tally.pending) else integer(0)
+  unfold follows_item_rules(entry, Outlook { pending: tally.pending }, part)
+  rational.times_associates(weight, out_of, points.over(out_of))
+  rational.times_undoes_over(points, out_of)
+
+  // Its part has no weight only if it has none itself, and then it adds nothing.
+  rational.zero_is_absorbing(out_of)
+  rational.zero_is_absorbing(points)
+  rational.identities(weight)
+  if weight.is_positive() { rational.times_keeps_order(weight, out_of, integer(0)) }
+}
+
+proof fn tally_matches_totals(tally: Tally, items: [Node], parts: [Part], kept: [Bool], end: Int) {
+  require 0 <= end <= items.size, parts.size == items.size, kept.size == items.size
+  require every i, item in items { tally.counts_as(item, parts[i], kept[i]) }
+
+  claim tally.total_earned(items, end) == mean.total_score(parts, kept, end)
+  claim tally.total_possible(items, end) == mean.total_weight(parts, kept, end)
+
+  if end > 0 {
+    tally_matches_totals(tally, items, parts, kept, end - 1)
+    rational.identities(tally.total_earned(items, end - 1))
+    rational.identities(tally.total_possible(items, end - 1))
+  }
+}
+
+// Each item at or below `node` is marked on the scale that it was described with.
+spec fn has_scales(node: Node, entries: Entries) -> Bool {
+  match node.kind {
+    :item(scale) => entries.get(node.name)?.scale == scale
+    :category(group) => every child in group.children { has_scales(child, entries) }
+  }
+}
+
+proof fn card_has_scales(card: Scorecard) {
+  claim has_scales(card.root, card.entries)
+
+  unfold has_unique_names(card.root)
+  scales_are_found(card.root, card.entries)
+}
+
+proof fn scales_are_found(node: Node, entries: Entries) {
+  require names_in(node).all_distinct(name => name)
+  require every name: Text {
+    if scale_named(node, name) is some(scale) { entries.get(name)?.scale == scale }
+  }
+
+  claim has_scales(node, entries)
+
+  if node.kind is :category(group) {
+    scales_are_found_among(group.children, entries, group.children.size)
+  }
+}
+
+proof fn scales_are_found_among(nodes: [Node], entries: Entries, end: Int) {
+  require 0 <= end <= nodes.size, names_among(nodes, end).all_distinct(name => name)
+  require every name: Text {
+    if scale_among(nodes, name, end) is some(scale) { entries.get(name)?.scale == scale }
+  }
+
+  claim every i in 0..end { has_scales(nodes[i], entries) }
+
+  if end > 0 {
+    // No two share a name, so the last node hides no scale of those before it.
+    prove every name: Text {
+      if scale_among(nodes, name, end - 1) is some(scale) { entries.get(name)?.scale == scale }
+    } by {
+      scale_is_listed_among(nodes, name, end - 1)
+      scale_is_listed(nodes[end - 1], name)
+    }
+
+    prove every name: Text {
+      if scale_named(nodes[end - 1], name) is some(scale) { entries.get(name)?.scale == scale }
+    } by {
+      prove scale_among(nodes, name, end) == scale_named(nodes[end - 1], name)
+    }
+
+    scales_are_found_among(nodes, entries, end - 1)
+    scales_are_found(nodes[end - 1], entries)
+  }
+}
+
+proof fn scale_is_listed(node: Node, name: Text) {
+  claim scale_named(node, name) is none or names_in(node).has(name)
+
+  if node.kind is :category(group) {
+    scale_is_listed_among(group.children, name, group.children.size)
+  }
+}
+
+proof fn scale_is_listed_among(nodes: [Node], name: Text, end: Int) {
+  require 0 <= end <= nodes.size
+
+  claim scale_among(nodes, name, end) is none or names_among(nodes, end).has(name)
+
+  if end > 0 {
+    scale_is_listed(nodes[end - 1], name)
+    scale_is_listed_among(nodes, name, end - 1)
+  }
+}
