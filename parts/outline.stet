@@ -125,11 +125,7 @@ fn weigh_by_points(name: Str, edit children: List<Node>) {
   claim succeeds == every child in given { child.kind is :item(_) }
   claim if succeeds { are_by_points(given, children) }
 
-  for index, edit child in children {
-    invariant are_by_points(given[..index], children[..index])
-    invariant children.size == given.size
-      and every i in index..given.size { children[i] == given[i] }
-
+  for edit child in children {
     out_of = child.out_of() else fail Problem { name, reason: :category_among_points }
     proof rational.scaling_never_reverses(child.weight.value(), integer(0), out_of.value())
     proof rational.identities(child.weight.value())

@@ -297,7 +297,6 @@ proof fn one_line_bounds_all(lines: Lines, border: Rational, actual: [Part], kep
   claim mean_of(actual, kept).at_most(lines.mean())
 
   best = lines.kept.find(true) else never
-  prove every i in 0..actual.size { lines.kept[i] == (i == best) }
   mean_of_one_part(lines.parts, lines.kept, best)
   mean_of_one_part(lines.slopes, lines.kept, best)
   mean_is_at_most(actual, kept, lines.bound(best))

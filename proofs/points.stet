@@ -55,13 +55,6 @@ proof fn category_totals_points(tally: Tally, node: Node, rollup: Rollup, items:
   unfold follows_category_rules(group, rollup)
   possible = tally.total_possible(items, items.size)
   rational.zero_is_absorbing(possible)
-  prove every i, item in items {
-    tally.lines.get(item.name)?.effective_weight.value()
-      == tally.lines[node.name].effective_weight.value().times(tally.possible(item).over(possible))
-  } by {
-    prove is_placed(tally.lines.get(item.name), tally.lines[node.name], rollup, i)
-    prove tally.counts_as(item, parts_of(rollup)[i], kept[i])
-  }
 }
 
 // The item adds to the points what its part adds to the mean's totals.
@@ -121,7 +114,6 @@ spec fn has_scales(node: Node, entries: Entries) -> Bool {
 proof fn card_has_scales(card: Scorecard) {
   claim has_scales(card.root, card.entries)
 
-  unfold has_unique_names(card.root)
   scales_are_found(card.root, card.entries)
 }
 
@@ -153,12 +145,6 @@ proof fn scales_are_found_among(nodes: [Node], entries: Entries, end: Int) {
     } by {
       scale_is_listed_among(nodes, name, end - 1)
       scale_is_listed(nodes[end - 1], name)
-    }
-
-    prove every name: Text {
-      if scale_named(nodes[end - 1], name) is some(scale) { entries.get(name)?.scale == scale }
-    } by {
-      prove scale_among(nodes, name, end) == scale_named(nodes[end - 1], name)
     }
 
     scales_are_found_among(nodes, entries, end - 1)
