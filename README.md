@@ -44,11 +44,38 @@ fn main() {
 
 demo/main.stet is a longer example, which prints a whole table.
 
+## Counting by points
+A category with `by_points: true` scores the total points earned over the total possible, so a large
+item counts for more than a small one.
+
+```stet
+import local/scorecard { Scorecard, category, item }
+
+fn main() {
+  items = [item("Sheet", out_of: 10), item("Report", out_of: 90)]
+  var card = Scorecard(category("Homework", items, by_points: true))
+  card.score("Sheet", 2)
+  card.score("Report", 81)
+
+  if card.results(pending: :left_out).score is some(score) {
+    Console.print(score.to_percent())  // 83.0%, and 55.0% without by_points
+  }
+}
+```
+
+An item's weight multiplies both its points and its `out_of`, and bonus points add only to what's earned.
+What's excused, left out or dropped is in neither total. The category's own weight is as described,
+however many points it holds. It can have a cap and a minimum, and it holds only items.
+
+**To drop its lowest items, they have to be out of the same amount,** as well as of equal weight. Otherwise
+a better score could bring a large item back in and lower the total, so it's refused as `unequal_out_of`.
+They may differ if it drops all but one, or if their weights are 0.
+
 ## Calls
 | Call | What it does |
 |-|-|
 | `item(name, out_of, weight: whole(1), bonus: whole(0), minimum: none)` | Describes something to mark. It can earn `bonus` points beyond `out_of`. |
-| `category(name, children, weight: whole(1), drop_lowest: 0, cap: none, minimum: none)` | Describes a group. It drops its lowest children, takes the weighted mean of the rest, and caps that. |
+| `category(name, children, weight: whole(1), drop_lowest: 0, cap: none, minimum: none, by_points: false)` | Describes a group. It drops its lowest children, takes the weighted mean of the rest or totals their points, and caps that. |
 | `Scorecard(root)` | Makes a card whose items are all pending. Names have to be unique in a card. |
 | `card.score(name, points)`, `card.excuse(name)`, `card.mark(name, :pending)` | Replace an item's mark, which `card.mark_of(name)` reads. |
 | `card.results(pending)` | Gives the final `score`, the `missed_minimums`, and `lines[name]` with each category's and item's `score` and `effective_weight`. Pending items are `:left_out`, `:zero` or at their `:maximum`. |
@@ -88,17 +115,22 @@ panics, and a very deep tree does (see Size).
 **Building and marking**
 - A description is accepted exactly when its names are unique, each `out_of` is above 0, no other
   number is negative, no minimum is above 100% or above its own cap, and a category that drops has
-  children of equal weight. No card ever holds a minimum above either limit.
+  children of equal weight. One that counts by points also has to hold only items, of sizes that it
+  can drop, as above. No card ever holds a minimum above either limit.
 - A new card holds just what was described, with every item pending. An item can earn from 0 to
-  exactly `out_of` plus `bonus`.
+  exactly `out_of` plus `bonus`. In a category that counts by points, and nowhere else, an item's
+  weight is held multiplied by its `out_of`, and that's the weight that the rules below speak of.
 - A mark is accepted exactly when the item exists and can earn it. It's stored as given, and changes
   no other mark. A refused one changes nothing.
 
-**Results** (parts/rules.stet and parts/line_rules.stet)
+**Results** (parts/rules.stet, parts/line_rules.stet and parts/point_rules.stet)
 - A category drops its lowest children that count, the later of two that tie, and as many as it's told
   to short of the last.
 - Nothing is rounded: an item's score is exactly its points over `out_of`, and a category's is the exact
   weighted mean of the children that it keeps, held to its cap.
+- A category that counts by points scores exactly the points earned over the points possible on the
+  items that it keeps, with the weights that they were given, held to its cap. It has no score if none
+  are possible. Each item's effective weight is the category's, times its part of the points possible.
 - Every item and category has one line, in the order described, with its score and depth. It's flagged
   as dropped exactly when its own category dropped it, and as capped exactly when its cap lowered it.
 - No item or category misses its own minimum with a score of 100% or more, or when its own cap has
@@ -147,7 +179,8 @@ rely on a check that no item is listed twice.
 - The reason and the name in a `Problem`, which reason is given if several apply, and the default
   arguments.
 - Parsing and printing fractions, and that `==` holds between fractions of equal value. The proofs
-  compare scores by value, but the test for equal weights uses `==`.
+  compare scores by value, but the tests for equal weights and equal `out_of` use `==`. So does the
+  proof about an excused item, to say that the two cards' other weights are the same.
 - The widest and deepest cards below, which test/large.stet runs, and that large cards with long
   fractions take seconds, which test/speed.stet and test/plan_speed.stet check. The timings were
   measured by hand.
@@ -160,7 +193,11 @@ Each new denominator makes the exact scores longer, and two things then cost mor
 - `range` does a long sum for each pending item. With 100,000 items that are out of different amounts
   up to ten million, and half of them pending, it takes about 10 s.
 - Weights with many different denominators make every effective weight long. With 20,000 such items,
-  half of them pending, `results` takes about 1 s and `range` 10 s. Whole weights avoid that.
+  half of them pending, `results` takes about 1 s and `range` 10 s. Whole weights avoid that. In a
+  category that counts by points, the denominators of each `out_of` count as the weights' do.
+
+Counting by points keeps the scores short if the numbers are whole. With 100,000 items out of up to ten
+million in one such category, half of them pending, `results` and `range` take under 0.5 s, and `plan` 3 s.
 
 These are the times for `plan`, with half the items pending and a cap and a minimum on every category.
 Unless a row says otherwise, most items have bonus points, and many have a minimum.
