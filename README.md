@@ -110,52 +110,60 @@ minimum. The range calls it at risk, and not lost, while an excusal could still 
 
 ## What's proved
 These hold for every tree and all marks, whenever the calls return. Nothing proves that a call never
-panics, and a very deep tree does (see Size).
+panics, and a very deep tree does (see Size). Below, a child *counts* if it has a score and a weight above 0.
 
 **Building and marking**
-- A description is accepted exactly when its names are unique, each `out_of` is above 0, no other
-  number is negative, no minimum is above 100% or above its own cap, and a category that drops has
-  children of equal weight. One that counts by points also has to hold only items, of sizes that it
-  can drop, as above. No card ever holds a minimum above either limit.
+- A description is accepted exactly when all of these hold:
+  - Its names are unique, each `out_of` is above 0, and no other number is negative.
+  - No minimum is above 100% or above its own category's cap. No card ever holds such a minimum.
+  - A category that drops has children of equal weight.
+  - A category that counts by points holds only items. If it drops, they're all out of the same amount,
+    unless it drops all but one or all their weights are 0.
 - A new card holds just what was described, with every item pending. An item can earn from 0 to
-  exactly `out_of` plus `bonus`. In a category that counts by points, and nowhere else, an item's
-  weight is held multiplied by its `out_of`, and that's the weight that the rules below speak of.
+  exactly `out_of` plus `bonus`.
 - A mark is accepted exactly when the item exists and can earn it. It's stored as given, and changes
   no other mark. A refused one changes nothing.
 
 **Results** (parts/rules.stet, parts/line_rules.stet and parts/point_rules.stet)
-- A category drops its lowest children that count, the later of two that tie, and as many as it's told
-  to short of the last.
+- Of its children that count, a category drops as many of the lowest as it's told to, but always keeps
+  one. Of two that tie, it drops the later.
 - Nothing is rounded: an item's score is exactly its points over `out_of`, and a category's is the exact
   weighted mean of the children that it keeps, held to its cap.
-- A category that counts by points scores exactly the points earned over the points possible on the
-  items that it keeps, with the weights that they were given, held to its cap. It has no score if none
-  are possible. Each item's effective weight is the category's, times its part of the points possible.
+- A category that counts by points instead scores exactly the points earned over the points possible on
+  the items that it keeps, held to its cap. Each item's weight multiplies its part of both totals. If no
+  points are possible, the category has no score.
 - Every item and category has one line, in the order described, with its score and depth. It's flagged
   as dropped exactly when its own category dropped it, and as capped exactly when its cap lowered it.
-- No item or category misses its own minimum with a score of 100% or more, or when its own cap has
-  lowered its score.
-- A kept child's effective weight is its parent's, times its share of the kept children's weights. Any
-  other child's is 0. None is negative, and the items' add up to 1, or to 0 if there's no final score.
-- A whole score for a pending item reaches the target exactly when it's at least `points_needed`,
-  with the other pending items as assumed. If that's none, no whole score does.
+- An item or category misses its minimum exactly when it has a score below it, even if it's dropped. That
+  never happens with a score of 100% or more, or with one that its own cap has lowered.
+- A kept child's effective weight is its parent's, times its share of the kept children's weights, or of
+  the points possible in a category that counts by points. Any other child's is 0. None is negative, and
+  the items' add up to 1, or to 0 if there's no final score.
+- `points_needed` is the lowest whole score that the item can earn which reaches the target and misses no
+  minimum, with the other pending items as `others` says. Every higher one does too. If it's none, no
+  whole score does.
 
 **Plans** (parts/plan_rules.stet and parts/guarantees.stet)
 - There's a plan exactly when the most on every pending item reaches the target and misses no minimum.
   So there's one whenever some scores on those items would do that.
 - Scoring at least its share on every pending item reaches the target and misses no minimum.
-- Each minimum's level is exactly the lowest that meets it, with the levels inside it in place. The
-  plan's level is exactly the lowest that reaches the target, or the top's minimum if that's higher.
-- The plan lists just the pending items. Each share is the highest level that reaches its item, held to
-  the most that it can earn. The points are the share rounded up as above, cover it, and can be earned.
+- No lower level would do. Each minimum's level is the lowest that meets it, once the minimums inside it
+  are met by their own levels. In the same way, the plan's level is the lowest that reaches both the
+  target and any minimum on the whole card.
+- The plan lists just the pending items. An item's share is the highest of the plan's level and the levels
+  of the minimums on or above it, held to the most that it can earn. But no level passes down into a child
+  whose weight is 0.
+- An item's points are its share rounded up to a whole number of points, or the most that it can earn if
+  that's less. They're never below its share.
 
 **One card against another** (parts/guarantees.stet)
 - Raising an item's points lowers no category's score, and misses no minimum that was met.
 - An excused item gives the same final score, missed minimums, passes, other lines, range and points
-  needed as one that was never listed. The proof for the points needed also supposes that each card
-  can be scored, without a panic, with the other's answer.
+  needed as one that was never listed. But a category that drops can still be refused for that item's
+  weight or size. For the points needed, the proof supposes that neither card panics on the other's answer.
 - However the pending items are scored or excused, any final score lies within the range. It then
-  misses every minimum that was reported lost, and none that wasn't at risk.
+  misses every minimum that was reported lost, and none that wasn't at risk. That the range's best score
+  isn't too high is only tested.
 - Scoring 0 on every pending item gives the range's worst score, and misses every minimum at risk. Once
   nothing is pending, the worst and the best are the same.
 - With `others: :zero`, earning the points needed misses no minimum, and any final score is at least
@@ -178,9 +186,10 @@ rely on a check that no item is listed twice.
   share, and that with one item pending the plan's points are the points needed.
 - The reason and the name in a `Problem`, which reason is given if several apply, and the default
   arguments.
-- Parsing and printing fractions, and that `==` holds between fractions of equal value. The proofs
-  compare scores by value, but the tests for equal weights and equal `out_of` use `==`. So does the
-  proof about an excused item, to say that the two cards' other weights are the same.
+- Parsing and printing fractions.
+- That fractions of equal value, such as `percent(50)` and `ratio(1, 2)`, are `==`. The rules above rely
+  on that wherever weights or sizes have to be equal, and for the two cards in the rule about an excused
+  item. Scores are compared without it.
 - The widest and deepest cards below, which test/large.stet runs, and that large cards with long
   fractions take seconds, which test/speed.stet and test/plan_speed.stet check. The timings were
   measured by hand.
