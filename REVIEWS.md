@@ -38,3 +38,56 @@ These all follow README.md or NOTES.md, but could hurt a user. The likeliest com
    only calls that minimum at risk.
 7. **An item of pure extra credit can't be described.** One out of 0 with a bonus of 5 is refused, and a
    weight of 0 would leave its points out. It has to be entered as another item's bonus.
+
+## 2027-01-08, of 6a84ce3
+**Two bugs were found,** and no wrong answer. This review looked where the one above didn't.
+
+### 1. A program that calls `plan` can't be released
+- **Input:** run `stet new app tool`, and in app, `stet add PATH/TO/THIS/FOLDER local/scorecard`. Empty src/,
+  remove test/, and save README.md's first example as src/main.stet. Run `stet check --fix` and `stet release`.
+- **Right answer:** a release in out/. SPEC.md asks for a package that other programs import, and these are
+  README.md's own steps. With the package as it was before counting by points (be0659c), they give one.
+- **What it did,** on Stet 55: it exited with 1 and built nothing, even with `--fresh --thorough`.
+
+  ```
+  release: FAILED: the claim at deps/local.scorecard/mean.stet:51 isn't proved.
+  ... The search reached its limit at proofs/bounds.stet:339.
+    It couldn't prove `lines.kept.count_of(true) == 1` (proofs/bounds.stet:295).
+  ```
+
+  Another project that calls `plan` failed in the same way. The example releases once its `plan` block is
+  removed, and so does README.md's second one. `stet run`, `stet build` and `stet prove deps` all pass in the
+  caller, as does `stet release` in the package itself, so a user only finds out when they come to ship.
+
+### 2. `range` takes minutes on a card for which README.md gives 10 s
+- **Input:** one category of 20,000 items out of 100. Item i, from 0, has `weight: ratio(1, 1_000_000 + i)`,
+  as when each is weighted by the inverse of its size. Each even one scores `50 + i % 41`, and the rest are
+  pending. Call `range()`.
+- **Right answer:** 35.0% to 85.0%, in seconds. README.md says that with 20,000 items whose weights have many
+  different denominators, half of them pending, "`results` takes about 1 s and `range` 10 s". On this card,
+  `results(:zero)` and `results(:maximum)` give exactly the same two ends in 7 s together.
+- **What it did:** it gave the right range after 160 s, in a release build. In a plain build, 5,000 such items
+  took 5 s, 10,000 took 30 s and 20,000 took 172 s. With denominators drawn at random up to ten million,
+  `results` took the promised 1 s, and `range` 213 s. With denominators from 1 to 20,000 it took 11 s, and
+  with whole weights 0.1 s, so few users will meet this.
+
+### What else was tried
+- 4,000 cards of up to 80 items, against a new exact model that works out each score's whole curve. They had
+  many ties, scores within 2^-300 of a tie, sizes and weights from 10^-40 to 10^40, and minimums that only
+  the most can meet. Every line agreed, as did 50,000 plans whose targets were mostly at a bend or 10^-60
+  to either side. So did 1,878 ranges with up to nine items pending, for the best score and lost minimums too.
+- 10,000 marks changed, excused or taken back on cards in use, with the results and a plan checked after each.
+- Arithmetic on 40,000 pairs of fractions of up to 16,000 bits, built from all-ones words, near powers of
+  two and ten, and Fibonacci numbers.
+- Four tasks working from one card, and a JavaScript build, whose answers matched the native ones.
+- Times for binary trees, chains with rising or falling minimums, and weights with 17 decimal places.
+  With 20,000 items or 1,000 levels, no call on those took over 8 s.
+
+### For the owner to decide
+The seven points above still stand. These go beyond the sizes that README.md gives, and break no promise.
+
+8. **One wide category costs more than README.md's largest card.** With 100,000 items out of up to ten
+   million in one category, half of them pending and most with bonus points, `plan` took 30 s and `range`
+   28 s, and the program used 4.8 GB. The largest figure in README.md is 2 GB.
+9. **A JavaScript build nests less deeply.** 1,000 levels worked, and 3,000 panicked. README.md only gives
+   the native limit.
