@@ -1,0 +1,31 @@
+#!/bin/sh
+# Releases programs that have added this package as README.md says, and checks what they print.
+# A program's release proves the package's claims again, so the package's own checks don't show this.
+set -eu
+
+package=$(cd "$(dirname "$0")/.." && pwd)
+work=$(mktemp -d)
+trap 'rm -rf "$work"' EXIT
+
+readme_example() {
+  awk -v wanted="$1" '/^```/ { inside = /stet/ && ++seen == wanted; next } inside' "$package/README.md"
+}
+
+# Takes a new project's name, its whole program, and what that should print.
+check_release() {
+  cd "$work"
+  stet new "$1" tool empty
+  cd "$1"
+  stet add "$package" local/scorecard
+  printf '%s\n' "$2" > src/main.stet
+  stet release
+  out/main > printed
+  printf '%s\n' "$3" | diff - printed
+}
+
+check_release first_example "$(readme_example 1)" '80% needs 78.75% on the rest
+Quiz 3: 8 points
+Exam: 63 points
+So far 85.0%
+34.0% to 94.0%
+80% needs 62 points'
