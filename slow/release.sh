@@ -19,6 +19,7 @@ check_release() {
   stet add "$package" local/scorecard
   printf '%s\n' "$2" > src/main.stet
   stet release
+  "$package/test/short_proofs.sh"
   out/main > printed
   printf '%s\n' "$3" | diff - printed
 }
@@ -29,3 +30,14 @@ Exam: 63 points
 So far 85.0%
 34.0% to 94.0%
 80% needs 62 points'
+
+check_release second_example "$(readme_example 2)" '83.0%'
+
+check_release every_call "$(sed 's|^import |import local/|' "$package/slow/every_call.stet")" \
+  'The exam is pending
+left_out: 94.0%, passes: true
+zero: 47.0%, passes: false
+maximum: 97.0%, passes: true
+47.0% to 97.0%
+80% needs 53 points
+80% needs 66.0% on the rest'
