@@ -154,8 +154,9 @@ pub fn mean_piece(children: [Child], drop_lowest: Int, level: Fraction) -> Piece
   trend = Trend { level, score: try selection.mean(), slope: try mean.of_kept(slopes, is_kept) }
 
   var span = shared_span(children, level)
-  border = children[lowest_kept(parts, is_kept)].piece?.trend else panic("a kept child has a piece")
-  proof mean.dropped_are_lowest(parts, drop_lowest, selection)
+  lowest = lowest_kept(parts, is_kept)
+  border = children[lowest].piece?.trend else panic("a kept child has a piece")
+  proof lowest_kept_is_the_border(children, drop_lowest, parts, slopes, selection, lowest, level)
   if drop_lowest > 0 { span.keep_drops(children, is_kept, border, level) }
   proof kept_trends_give_mean(children, drop_lowest, parts, slopes, selection, border, Piece {
     trend,

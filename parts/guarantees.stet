@@ -20,13 +20,20 @@ pub proof fn raising_never_lowers(before: Scorecard, after: Scorecard, pending: 
   outlook = Outlook { pending }
   lower = Run { entries: before.entries, outlook }
   higher = Run { entries: after.entries, outlook }
-  runs_compare(
-    before.root,
-    lower,
-    roll_up(before.root, before.entries, outlook),
-    higher,
-    roll_up(after.root, after.entries, outlook),
-  )
+  a = roll_up(before.root, before.entries, outlook)
+  b = roll_up(after.root, after.entries, outlook)
+  runs_compare(before.root, lower, a, higher, b)
+  prove every name: Text {
+    is_not_lowered(part_named(before.root, a, name)?.score, part_named(before.root, b, name)?.score)
+  }
+
+  prove every name: Text {
+    low.lines.get(name)?.score == part_named(before.root, a, name)?.score
+  }
+
+  prove every name: Text {
+    high.lines.get(name)?.score == part_named(before.root, b, name)?.score
+  }
 }
 
 // Nobody misses a minimum with a score of 100% or more, or because its own cap lowered their score.
@@ -64,8 +71,18 @@ pub proof fn outcome_is_in_range(now: Scorecard, later: Scorecard) {
       and every name in range.minimums_lost { outcome.missed_minimums.has(name) }
   }
 
+  worst = roll_up(now.root, now.entries, at_worst)
+  best = roll_up(now.root, now.entries, at_best)
   cards_compare(now, at_worst, later, Outlook { pending: :left_out })
   cards_compare(later, Outlook { pending: :left_out }, now, at_best)
+  prove if outcome.score is not none {
+    worst.part.score is not none and best.part.score is not none
+  }
+
+  prove every name in outcome.missed_minimums { is_missed(now.root, worst, name) }
+  prove every name: Text {
+    if is_missed(now.root, best, name) { outcome.missed_minimums.has(name) }
+  }
 }
 
 // The worst result is a real one, which comes of scoring 0 on every pending item.

@@ -91,16 +91,19 @@ fn Demand.goal(self, scale: Scale) -> Goal {
   proved require integer(0).at_most(@highest().value())
 
   claim result.share.value() == share_at(scale, @highest().value())
-    and has_right_points(scale, result)
+  claim has_right_points(scale, result)
 
   most = scale.most_points.div(scale.out_of)
   share = lesser(@highest(), most)
-  points = lesser(Fraction.from_integer(share.mul(scale.out_of).ceil()), scale.most_points)
+  rounded = share.mul(scale.out_of).ceil()
+  points = lesser(Fraction.from_integer(rounded), scale.most_points)
   proof points_cover_share(scale, @highest().value(), points.value())
   Goal { share, points, lifted_by: if @plan_level.is_below(most) { @lift?.name } else { none } }
 }
 
 fn lesser(a: Fraction, b: Fraction) -> Fraction {
+  claim result.value() == rational.lesser(a.value(), b.value())
+
   if b.is_below(a) { b } else { a }
 }
 

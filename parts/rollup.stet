@@ -21,7 +21,15 @@ fn roll_up(node: Node, entries: Entries, outlook: Outlook) -> Rollup {
       item_rollup(node, entry, outlook)
     }
     :category(group) => {
-      children = group.children.map(child => roll_up(child, entries, outlook))
+      var children = List<Rollup>()
+      children.reserve(group.children.size)
+      for index, child in group.children {
+        invariant children.size == index
+          and every i, done in children { follows_rules(group.children[i], entries, outlook, done) }
+
+        children.push(roll_up(child, entries, outlook))
+      }
+
       category_rollup(node, group, children)
     }
   }

@@ -335,7 +335,7 @@ pub proof fn lines_bound_the_mean(
   if side is :above {
     same_choice_is_above(lines, actual)
   } else if drop_lowest > 0 and drop_lowest >= actual.size - 1 {
-    drops_leave_the_kept(lines.parts, lines.kept, actual.size)
+    one_part_is_left(lines.parts, drop_lowest, selection)
     one_line_bounds_all(lines, border, actual, chosen.is_kept)
   } else {
     any_choice_is_below(lines, drop_lowest, border, actual, chosen.is_kept)

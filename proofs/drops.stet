@@ -74,6 +74,20 @@ proof fn drops_leave_the_kept(parts: [Part], kept: [Bool], end: Int) {
   if end > 0 { drops_leave_the_kept(parts, kept, end - 1) }
 }
 
+proof fn one_part_is_left(parts: [Part], drop_lowest: Int, selection: Selection) {
+  spec kept = selection.is_kept
+
+  require selection.drops_just_the_lowest(parts, drop_lowest), kept.has(true)
+  require drop_lowest >= parts.size - 1
+
+  claim kept.count_of(true) == 1
+
+  counted = parts.count(part => part.must_count())
+  unfold selection.drops_just_the_lowest(parts, drop_lowest)
+  drops_leave_the_kept(parts, kept, parts.size)
+  prove drops_used(parts, kept, parts.size) + kept.count_of(true) == counted
+}
+
 pub proof fn same_parts_give_same_drops(
   drop_lowest: Int,
   a: [Part],

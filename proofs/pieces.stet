@@ -107,6 +107,33 @@ spec fn are_parts_at(children: [Child], level: Rational, parts: [Part], slopes: 
   }
 }
 
+proof fn lowest_kept_is_the_border(
+  children: [Child],
+  drop_lowest: Int,
+  parts: [Part],
+  slopes: [Part],
+  selection: Selection,
+  lowest: Int,
+  level: Fraction,
+) {
+  spec kept = selection.is_kept
+
+  require can_be_averaged(children, drop_lowest)
+  require are_parts_at(children, level.value(), parts, slopes)
+  require selection.drops_just_the_lowest(parts, drop_lowest)
+  require is_lowest_kept(parts, kept, lowest, parts.size)
+
+  claim if children[lowest].piece is some(border) {
+    is_split_at(children, kept, border.trend, level.value(), children.size)
+  }
+
+  least = mean.value_of(parts[lowest].score)
+  mean.dropped_are_lowest(parts, drop_lowest, selection)
+  prove every i, part in parts {
+    if part.is_counted() and not kept[i] { mean.value_of(part.score).at_most(least) }
+  }
+}
+
 proof fn kept_trends_give_mean(
   children: [Child],
   drop_lowest: Int,

@@ -7,6 +7,9 @@ package=$(cd "$(dirname "$0")/.." && pwd)
 work=$(mktemp -d)
 trap 'rm -rf "$work"' EXIT
 
+# A user's machine has none of the proofs that this one has cached.
+export STET_CACHE="$work/cache"
+
 readme_example() {
   awk -v wanted="$1" '/^```/ { inside = /stet/ && ++seen == wanted; next } inside' "$package/README.md"
 }
