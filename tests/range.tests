@@ -31,6 +31,20 @@ test "being excused can be the best outcome, under a cap" {
   expect range_of(card).best == percent(90)
 }
 
+test "the best outcome can excuse one pending item and score another" {
+  var card = Scorecard(category("All", [
+    item("A", out_of: 10, weight: ratio(1, 2), bonus: whole(5)),
+    item("B", out_of: 10, weight: ratio(1, 3)),
+    item("C", out_of: 10, weight: ratio(1, 5), bonus: whole(10)),
+  ]))
+
+  card.score("A", 15)
+  expect (range_of(card).worst, range_of(card).best) == (ratio(45, 62), ratio(23, 14))
+  card.excuse("B")
+  card.score("C", 20)
+  expect card.results(pending: :left_out).score == ratio(23, 14)
+}
+
 test "a minimum is at risk until it's safe or lost" {
   exams = [item("A", out_of: 10), item("B", out_of: 10, weight: ratio(1, 2))]
   var card = Scorecard(category("Exams", exams, minimum: percent(60)))
