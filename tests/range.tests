@@ -1,3 +1,4 @@
+import random
 import scorecard { Mark, Range, Scorecard, category, item }
 import scorecard/fraction { percent, ratio, whole }
 import ./samples { Recipe, Sample }
@@ -111,4 +112,29 @@ test "the range holds every outcome, and is no wider than they are" (recipe: Rec
     expect range.minimums_at_risk.has(name) == (misses > 0)
     expect range.minimums_lost.has(name) == (misses == finals.size)
   }
+}
+
+// Too many items are pending to try every outcome. But the best one excuses just those that can't
+// score above it, and a score that's any higher or lower wouldn't come of doing that.
+test "with many items pending, the best score can be had" (seed: u64, count: u8, drops: u8) {
+  var rng = random.new(seed)
+  drop_lowest = if drops < 128 { 0 } else { Int(drops) % 8 }
+  bonus_limit = each(3, 30)
+  bonuses = List.filled_by(Int(count) + 10, _ => rng.below(bonus_limit))
+  items = List.filled_by(bonuses.size, i => {
+    weight = if drop_lowest == 0 { ratio(1, rng.between(1, 50)) } else { whole(1) }
+    item("{i}", out_of: 10, weight: weight, bonus: whole(bonuses[i]))
+  })
+
+  var card = Scorecard(category("All", items, drop_lowest: drop_lowest))
+  scored = rng.between(8, bonuses.size)
+  for i in 0..scored { card.score("{i}", rng.between(5, 10 + bonuses[i])) }
+
+  best = range_of(card).best
+  for i in scored..bonuses.size {
+    most = 10 + bonuses[i]
+    if best.is_below(ratio(most, 10)) { card.score("{i}", most) } else { card.excuse("{i}") }
+  }
+
+  expect card.results(pending: :left_out).score == best
 }
