@@ -70,6 +70,12 @@ pub fn Fraction.from_integer(take number: Integer) -> Fraction {
 pub fn Fraction.add(self, other: Fraction) -> Fraction {
   claim result.value() == @value().plus(other.value())
 
+  // A sum has a zero for each part that's left out, so this is common.
+  proof rational.identities(@value())
+  proof rational.identities(other.value())
+  if @sign() == 0 { return other }
+  if other.sign() == 0 { return self }
+
   // Only what the denominators have in common can cancel from the sum.
   common = common_factor(@denominator, other.denominator)
   own_rest = without_factor(@denominator, common)

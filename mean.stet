@@ -1,6 +1,6 @@
 // Chooses which of a category's children count, and takes their weighted mean.
 
-part proofs/selection, proofs/means, proofs/drops, proofs/bounds
+part proofs/selection, proofs/batches, proofs/means, proofs/drops, proofs/bounds
 
 import ./fraction { Fraction, whole }
 import ./rational { Rational, integer }
@@ -27,22 +27,11 @@ pub fn Selection.mean(self) -> Fraction? {
   if @weight.sign() > 0 { @weighted_score.div(@weight) } else { none }
 }
 
-fn Selection.is_improved_by(self, score: Fraction) -> Bool {
-  mean = @mean() else return true
-  mean.is_below(score)
-}
-
 // A part that counts, and its position among all the parts.
 data Candidate { index: Size, weight: Fraction, score: Fraction }
 
 fn Candidate.outranks(self, other: Candidate) -> Bool {
   if @index < other.index { not @score.is_below(other.score) } else { other.score.is_below(@score) }
-}
-
-fn Selection.keep(edit self, candidate: Candidate) {
-  @is_kept[candidate.index] = true
-  @weight = @weight.add(candidate.weight)
-  @weighted_score = @weighted_score.add(candidate.weight.mul(candidate.score))
 }
 
 // Keeps the parts that give the highest mean, leaving out up to `drop_lowest` required parts and
@@ -53,12 +42,15 @@ pub fn select(parts: [Part], drop_lowest: Int) -> Selection {
   claim is_best_mean(parts, drop_lowest, result.is_kept, result.mean_value())
   claim if has_no_options(parts) { result.drops_just_the_lowest(parts, drop_lowest) }
 
-  ranked = best_first(parts)
-  var selection = keep_required(parts, ranked, drop_lowest)
+  var candidates = best_first(parts)
+  spec ranked = candidates
+  var selection = keep_required(parts, candidates, drop_lowest)
   spec required = selection.is_kept
-  selection.keep_helpful(parts, ranked)
+  candidates.retain(candidate => not selection.is_kept[candidate.index])
+  proof others_are_listed(parts, required, ranked, candidates)
+  selection.keep_helpful(parts, candidates)
   proof selection_is_best(parts, ranked, drop_lowest, required, selection)
-  proof lowest_are_dropped(parts, ranked, drop_lowest, required, selection)
+  proof lowest_are_dropped(parts, ranked, candidates, drop_lowest, required, selection)
   selection
 }
 
@@ -137,6 +129,13 @@ pub fn of_kept(parts: [Part], is_kept: [Bool]) -> Fraction? {
 
 data Totals { weight: Fraction, weighted_score: Fraction }
 
+fn Totals.add(self, other: Totals) -> Totals {
+  Totals {
+    weight: @weight.add(other.weight),
+    weighted_score: @weighted_score.add(other.weighted_score),
+  }
+}
+
 // Adds up the kept parts from `start` to `end`. An exact total gets longer with each new
 // denominator, so this adds by halves, which leaves only a few of the sums long.
 fn add_up(parts: [Part], is_kept: [Bool], start: Size, end: Size) -> Totals {
@@ -154,16 +153,8 @@ fn add_up(parts: [Part], is_kept: [Bool], start: Size, end: Size) -> Totals {
     middle = (start + end) / 2
     left = add_up(parts, is_kept, start, middle)
     right = add_up(parts, is_kept, middle, end)
-    proof rational.plus_associates(weight_before, left.weight.value(), right.weight.value())
-    proof rational.plus_associates(
-      score_before,
-      left.weighted_score.value(),
-      right.weighted_score.value(),
-    )
-    return Totals {
-      weight: left.weight.add(right.weight),
-      weighted_score: left.weighted_score.add(right.weighted_score),
-    }
+    proof totals_associate(weight_before, score_before, left, right)
+    return left.add(right)
   }
 
   if start < end and is_kept[start] {
@@ -177,29 +168,86 @@ fn add_up(parts: [Part], is_kept: [Bool], start: Size, end: Size) -> Totals {
   Totals { weight: whole(0), weighted_score: whole(0) }
 }
 
-// Also keeps each other part that raises the mean, or is the first to give it a value.
-fn Selection.keep_helpful(edit self, parts: [Part], ranked: [Candidate]) {
-  proved require is_ranking(parts, ranked) and @adds_up(parts)
+// Adds up the candidates from `start` to `end`, by halves too.
+fn add_up_candidates(candidates: [Candidate], start: Size, end: Size) -> Totals {
+  proved require start < end <= candidates.size
+  decreases end - start
 
-  claim @adds_up(parts)
-  claim adds_helpful(parts, ranked, old @is_kept, @is_kept, ranked.size)
-  claim adds_at_most_the_best(ranked, old @is_kept, @is_kept, ranked.size)
+  claim result.are_of(candidates, start, end)
 
-  for rank, candidate in ranked {
-    invariant @adds_up(parts)
-    invariant adds_helpful(parts, ranked, old @is_kept, @is_kept, rank)
-    invariant adds_at_most_the_best(ranked, old @is_kept, @is_kept, rank)
+  if end - start > 1 {
+    middle = (start + end) / 2
+    left = add_up_candidates(candidates, start, middle)
+    right = add_up_candidates(candidates, middle, end)
+    proof totals_associate(
+      weight_of_first(candidates, start),
+      score_of_first(candidates, start),
+      left,
+      right,
+    )
+    return left.add(right)
+  }
 
-    proof weight_is_positive(parts, @is_kept, parts.size)
-    proof mean_is_at_least(parts, @is_kept, candidate.score.value())
-    if @is_kept[candidate.index] { continue }
+  only = candidates[start]
+  Totals { weight: only.weight, weighted_score: only.weight.mul(only.score) }
+}
 
-    // Those that come after it score no higher, so they wouldn't help either.
-    if not @is_improved_by(candidate.score) { return }
+// Whether a part with this score would raise the mean of these totals, or be the first to give it a
+// value. It doesn't divide them, since that takes the gcd of two long numbers.
+fn would_help(score: Fraction, weight: Fraction, weighted_score: Fraction) -> Bool {
+  claim result == is_helpful(score.value(), weight.value(), weighted_score.value())
 
-    proof one_more_kept(parts, @is_kept, candidate.index, parts.size)
-    proof mean_moves_toward(parts, @is_kept, candidate.index)
-    @keep(candidate)
+  weight.sign() <= 0 or weighted_score.is_below(weight.mul(score))
+}
+
+// Also keeps the best of the other parts, for as long as each would help. Adding them to the long
+// totals one at a time would be slow, so this takes them in batches. Those grow with the number
+// that have helped, so that little is added up in vain, and halve once one has gone too far.
+fn Selection.keep_helpful(edit self, parts: [Part], others: [Candidate]) {
+  spec required = old @is_kept
+
+  proved require @adds_up(parts) and lists_others(parts, @is_kept, others)
+
+  claim @adds_up(parts) and adds_helpful(parts, required, @is_kept)
+  claim adds_at_most_the_best(parts, others, required, @is_kept)
+
+  proof search_starts(parts, others, self)
+  var count = 0, limit = others.size
+  while count < limit {
+    // The first `count` help, and the one at `limit` doesn't.
+    invariant 0 <= count <= limit <= others.size and @is_kept == required
+    invariant count == 0 or helps(parts, required, others, count - 1)
+    invariant not helps(parts, required, others, limit)
+    invariant covers_first(parts, required, others, count, @weight.value(), @weighted_score.value())
+    decreases limit - count
+
+    // The whole batch helps if its last and lowest is above the mean both before and after.
+    last = count + min(count / 2, (limit - count - 1) / 2)
+    lowest = others[last].score
+    proof judged_before(parts, others, self, count, last)
+    if not would_help(lowest, @weight, @weighted_score) {
+      limit = last
+      continue
+    }
+
+    batch = add_up_candidates(others, count, last + 1)
+    weight = @weight.add(batch.weight)
+    weighted_score = @weighted_score.add(batch.weighted_score)
+    proof judged_after(parts, others, self, count, last, batch)
+    if last == count or would_help(lowest, weight, weighted_score) {
+      @weight = weight
+      @weighted_score = weighted_score
+      count = last + 1
+    } else {
+      limit = last
+    }
+  }
+
+  proof search_ends(parts, others, self, count)
+  for rank in 0..count {
+    invariant @is_kept == with_first(required, others, rank)
+
+    @is_kept[others[rank].index] = true
   }
 }
 

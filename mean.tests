@@ -46,3 +46,11 @@ test "leaving out an optional part saves the drop for another" {
   expect select([scored(100), scored(50), optional(10)], 1).mean() == percent(100)
   expect select([scored(50), optional(80), optional(70)], 1).mean() == percent(80)
 }
+
+test "the optional parts that help are kept, wherever in a batch they end" {
+  // The heavy part holds the mean between 50% and 51%, and the rest tie in pairs.
+  helpful = each(0..=40)
+  scores = List.filled_by(40, i => if i < helpful { 71 - i / 2 } else { 50 - i / 2 })
+  selection = select([scored(50, weight: 1000)] + scores.map(optional), 0)
+  expect selection.is_kept == List.filled_by(41, i => i <= helpful)
+}

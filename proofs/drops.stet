@@ -21,24 +21,25 @@ spec fn keeps_the_top(ranked: [Candidate], kept: [Bool]) -> Bool {
   }
 }
 
-// If the top candidates were kept already, no other raises the mean. If none was, only the first
-// does.
+// If nothing was kept, just the best of the others is added. Otherwise none is, unless that one is
+// above the mean.
 spec fn adds_at_most_the_best(
-  ranked: [Candidate],
+  parts: [Part],
+  others: [Candidate],
   required: [Bool],
   kept: [Bool],
-  end: Int,
 ) -> Bool {
-  if not keeps_the_top(ranked, required) { return true }
-  if required.has(true) or end == 0 { return kept == required }
-  ranked.first() is some(best)
-    and best.index < required.size
-    and kept == required.with_item_at(best.index, true)
+  require lists_others(parts, required, others)
+
+  best = others.first() else return kept == required
+  if not required.has(true) { return kept == required.with_item_at(best.index, true) }
+  kept == required or not best.score.value().at_most(mean_of(parts, required))
 }
 
 proof fn lowest_are_dropped(
   parts: [Part],
   ranked: [Candidate],
+  others: [Candidate],
   drop_lowest: Int,
   required: [Bool],
   selection: Selection,
@@ -48,11 +49,20 @@ proof fn lowest_are_dropped(
   require drop_lowest >= 0, is_ranking(parts, ranked), breaks_ties(ranked, ranked.size)
   require keeps_best_required(parts, ranked, required),
     uses_every_drop(parts, drop_lowest, required)
-  require selection.adds_up(parts), adds_at_most_the_best(ranked, required, kept, ranked.size)
+  require lists_others(parts, required, others), required.has(true) or others == ranked
+  require selection.adds_up(parts), adds_at_most_the_best(parts, others, required, kept)
 
   claim if has_no_options(parts) { selection.drops_just_the_lowest(parts, drop_lowest) } by {
     prove keeps_the_top(ranked, required)
     drops_leave_the_kept(parts, required, parts.size)
+
+    // Each part that's kept is at least as good as the best of the others, and so is their mean.
+    if required.has(true) and others.first() is some(best) {
+      prove drops_the_lowest(parts, required)
+      prove is_dropped(parts, required, best.index)
+      mean_is_at_least(parts, required, best.score.value())
+      prove kept == required
+    }
 
     // If the drops would take every part, the best one is put back.
     if not required.has(true) and ranked.size > 0 {
@@ -61,6 +71,20 @@ proof fn lowest_are_dropped(
 
     prove drops_used(parts, kept, parts.size)
       == min(drop_lowest, max(parts.count(part => part.must_count()) - 1, 0))
+    prove keeps_the_top(ranked, kept)
+    dropped_rank_below(parts, ranked, kept)
+    unfold selection.drops_just_the_lowest(parts, drop_lowest)
+  }
+}
+
+proof fn dropped_rank_below(parts: [Part], ranked: [Candidate], kept: [Bool]) {
+  require is_ranking(parts, ranked), breaks_ties(ranked, ranked.size)
+  require keeps_only_counted(parts, kept), keeps_the_top(ranked, kept)
+
+  claim every i in 0..parts.size {
+    every j in 0..parts.size {
+      if is_dropped(parts, kept, i) and kept[j] { ranks_below(parts[i], i, parts[j], j) }
+    }
   }
 }
 

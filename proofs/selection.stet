@@ -10,17 +10,19 @@ part of mean
 spec fn lists_parts(parts: [Part], candidates: [Candidate], end: Int) -> Bool {
   0 <= end <= parts.size
     and candidates.all_distinct(candidate => candidate.index)
-    and (every candidate in candidates {
-      candidate.index < end
-        and parts[candidate.index].is_counted()
-        and parts[candidate.index].weight == candidate.weight
-        and parts[candidate.index].score == candidate.score
-    })
+    and (every candidate in candidates { candidate.index < end and candidate.stands_for(parts) })
     and every i in 0..end {
       if parts[i].is_counted() {
         any candidate in candidates { candidate.index == i }
       }
     }
+}
+
+spec fn Candidate.stands_for(self, parts: [Part]) -> Bool {
+  @index < parts.size
+    and parts[@index].is_counted()
+    and parts[@index].weight == @weight
+    and parts[@index].score == @score
 }
 
 spec fn is_descending(ranked: [Candidate], end: Int) -> Bool {
@@ -60,25 +62,17 @@ spec fn uses_every_drop(parts: [Part], drop_lowest: Int, kept: [Bool]) -> Bool {
   if kept.has(true) { used == drop_lowest } else { used <= drop_lowest }
 }
 
-// `kept` is `required` and some of the candidates before `end`. Those that were added are at least
-// the mean, and those that were passed over are at most the mean.
-spec fn adds_helpful(
-  parts: [Part],
-  ranked: [Candidate],
-  required: [Bool],
-  kept: [Bool],
-  end: Int,
-) -> Bool {
-  require is_ranking(parts, ranked)
-
-  if kept.size != parts.size or required.size != parts.size { return false }
-  every rank, candidate in ranked {
-    if required[candidate.index] {
-      kept[candidate.index]
-    } else if kept[candidate.index] {
-      rank < end and mean_of(parts, kept).at_most(candidate.score.value())
+// `kept` is `required` and some other parts. Those that were added are at least the mean, and those
+// that were passed over are at most the mean.
+spec fn adds_helpful(parts: [Part], required: [Bool], kept: [Bool]) -> Bool {
+  keeps_only_counted(parts, kept) and required.size == parts.size and every i in 0..parts.size {
+    if required[i] {
+      kept[i]
+    } else if kept[i] {
+      mean_of(parts, kept).at_most(value_of(parts[i].score))
     } else {
-      rank >= end or (kept.has(true) and candidate.score.value().at_most(mean_of(parts, kept)))
+      not parts[i].is_counted()
+        or (kept.has(true) and value_of(parts[i].score).at_most(mean_of(parts, kept)))
     }
   }
 }
@@ -380,7 +374,8 @@ proof fn no_choice_is_better(
   spec level = mean_of(parts, kept)
 
   require can_drop(parts, drop_lowest), uses_every_drop(parts, drop_lowest, required)
-  require drops_the_lowest(parts, required), is_settled(parts, required, kept)
+  require drops_the_lowest(parts, required), adds_helpful(parts, required, kept)
+  require every i, part in parts { not required[i] or part.must_count() }
   require is_allowed(parts, drop_lowest, other)
 
   claim mean_of(parts, other).at_most(level)
@@ -444,20 +439,6 @@ proof fn all_others_are_dropped(parts: [Part], kept: [Bool], index: Int, end: In
   if end > 0 { all_others_are_dropped(parts, kept, index, end - 1) }
 }
 
-// This is `adds_helpful` once every candidate has been seen, by position and not by rank.
-spec fn is_settled(parts: [Part], required: [Bool], kept: [Bool]) -> Bool {
-  keeps_only_counted(parts, kept) and required.size == parts.size and every i in 0..parts.size {
-    if required[i] {
-      kept[i] and parts[i].must_count()
-    } else if kept[i] {
-      mean_of(parts, kept).at_most(value_of(parts[i].score))
-    } else {
-      not parts[i].is_counted()
-        or (kept.has(true) and value_of(parts[i].score).at_most(mean_of(parts, kept)))
-    }
-  }
-}
-
 proof fn fewer_drops(a: [Part], a_kept: [Bool], b: [Part], b_kept: [Bool], end: Int) {
   require 0 <= end <= a.size, a_kept.size == a.size, b.size == a.size, b_kept.size == a.size
   require every i in 0..a.size {
@@ -481,7 +462,7 @@ proof fn selection_is_best(
   require can_drop(parts, drop_lowest), is_ranking(parts, ranked), selection.adds_up(parts)
   require keeps_best_required(parts, ranked, required),
     uses_every_drop(parts, drop_lowest, required)
-  require adds_helpful(parts, ranked, required, kept, ranked.size)
+  require adds_helpful(parts, required, kept)
 
   claim if selection.weight.value().is_positive() {
     is_best_choice(parts, drop_lowest, kept)
@@ -489,7 +470,6 @@ proof fn selection_is_best(
     every part in parts { not part.is_counted() }
   }
 
-  prove is_settled(parts, required, kept)
   weight_is_positive(parts, kept, parts.size)
   fewer_drops(parts, kept, parts, required, parts.size)
   prove every other: Choice {
