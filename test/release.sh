@@ -1,6 +1,7 @@
 #!/bin/sh
 # Releases programs that have added this package as README.md says, and checks what they print.
-# A program's release proves the package's claims again, so the package's own checks don't show this.
+# A program's release proves the package's claims again, without the package's proofs/found/, so the
+# package's own checks don't show this.
 set -eu
 
 package=$(cd "$(dirname "$0")/.." && pwd)
@@ -22,9 +23,15 @@ check_release() {
   stet add "$package" local/scorecard
   printf '%s\n' "$2" > src/main.stet
   stet release
-  "$package/test/short_proofs.sh"
   out/main > printed
   printf '%s\n' "$3" | diff - printed
+
+  # A release saves each proof that took a long search. Among another program's code, that search
+  # may give up, so add steps to the proof until it isn't saved.
+  if [ -d proofs/found ] && ls proofs/found | grep .; then
+    echo "Those proofs only just passed, so they may fail in another program's release."
+    exit 1
+  fi
 }
 
 check_release first_example "$(readme_example 1)" '80% needs 78.75% on the rest
@@ -36,7 +43,7 @@ So far 85.0%
 
 check_release second_example "$(readme_example 2)" '83.0%'
 
-check_release every_call "$(sed 's|^import |import local/|' "$package/slow/every_call.stet")" \
+check_release every_call "$(sed 's|^import |import local/|' "$package/test/every_call.stet")" \
   'The exam is pending
 left_out: 94.0%, passes: true
 zero: 47.0%, passes: false

@@ -1,4 +1,4 @@
-// Makes every call in README.md's table. release.sh releases it as a program of its own.
+// Makes every call in README.md's table. release.sh also releases it as a program of its own.
 
 import scorecard { Assumption, Scorecard, category, item }
 import scorecard/fraction { percent, ratio, whole }
