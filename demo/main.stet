@@ -30,7 +30,15 @@ fn remark(line: Line) -> Text {
   if line.is_dropped { "dropped" } else if line.is_capped { "capped" } else { "" }
 }
 
-fn main() {
+fn advice(course: Scorecard, target: Int) -> Text {
+  if course.points_needed("Final", percent(target)) is some(points) {
+    "{target}% needs {points} points on the final"
+  } else {
+    "{target}% is out of reach"
+  }
+}
+
+fn marked_course() -> Scorecard {
   var course = new_course()
   course.score("Quiz 1", 9)
   course.score("Quiz 2", 4)
@@ -39,7 +47,11 @@ fn main() {
   course.score("Lab 1", 24)
   course.score("Lab 2", 27)
   course.score("Midterm", 41)
+  course
+}
 
+fn main() {
+  course = marked_course()
   Console.print("So far:")
   print_table(course.results(pending: :left_out))
 
@@ -48,11 +60,5 @@ fn main() {
     Console.print("Minimums at risk: {range.minimums_at_risk.join(", ")}")
   }
 
-  for target in [60, 80, 95] {
-    if course.points_needed("Final", percent(target)) is some(points) {
-      Console.print("{target}% needs {points} points on the final")
-    } else {
-      Console.print("{target}% is out of reach")
-    }
-  }
+  for target in [60, 80, 95] { Console.print(advice(course, target)) }
 }
