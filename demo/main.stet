@@ -30,9 +30,13 @@ fn remark(line: Line) -> Text {
   if line.is_dropped { "dropped" } else if line.is_capped { "capped" } else { "" }
 }
 
+// The points needed suppose 0 on every other pending item, so only a plan can say that no scores
+// would do.
 fn advice(course: Scorecard, target: Int) -> Text {
   if course.points_needed("Final", percent(target)) is some(points) {
     "{target}% needs {points} points on the final"
+  } else if course.plan(percent(target)) is not none {
+    "{target}% is in reach, but not by whole points on the final alone"
   } else {
     "{target}% is out of reach"
   }
