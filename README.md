@@ -86,7 +86,8 @@ They may differ if it drops all but one, or if their weights are 0.
 
 A `points_needed` of none doesn't always mean that the target is out of reach. By default the other
 pending items score 0, so it's none whenever that misses a minimum. A target may also need the last
-half point of an item out of 7.5, or an excusal. No final score can be above `range().best`.
+half point of an item out of 7.5, or an excusal. No scores on the pending items reach a target that has
+no `plan`, and no final score can be above `range().best`.
 
 A plan asks one level of all the pending work, which is the lowest that reaches the target. Each minimum
 inside the card first gets a level of its own, the lowest that meets it, and what its items then earn
@@ -190,23 +191,32 @@ rely on a check that no item is listed twice.
 - That fractions of equal value, such as `percent(50)` and `ratio(1, 2)`, are `==`. The rules above rely
   on that wherever weights or sizes have to be equal, and for the two cards in the rule about an excused
   item. Scores are compared without it.
-- The widest and deepest cards below, which test/large.stet runs, and that large cards with long
-  fractions take seconds, which test/speed.stet and test/plan_speed.stet check. The timings were
+- That a program which imports the package can be released. test/release.sh releases both examples above,
+  and a program that makes every call. It also checks that none of their proofs only just passes.
+- That the demo says "out of reach" only when no scores reach the target.
+- That 100,000 items or 10,000 levels work in a native build, which test/large.stet runs, and that large
+  cards with long fractions take seconds, which test/speed.stet and test/plan_speed.stet check.
+- That `range` takes at most three times as long as the results at `:zero` and at `:maximum` together,
+  which test/range_speed.stet checks on wide cards. The times, memory and JavaScript depths below were
   measured by hand.
 
 ## Size
 There are no built-in limits. `results` takes about 0.3 ms for 100 items and 0.5 s for 100,000, and
 `points_needed` calls it about once for each binary digit of the item's points.
 
-Each new denominator makes the exact scores longer, and two things then cost more:
-- `range` does a long sum for each pending item. With 100,000 items that are out of different amounts
-  up to ten million, and half of them pending, it takes about 10 s.
-- Weights with many different denominators make every effective weight long. With 20,000 such items,
-  half of them pending, `results` takes about 1 s and `range` 10 s. Whole weights avoid that. In a
-  category that counts by points, the denominators of each `out_of` count as the weights' do.
+Each new denominator makes the exact scores longer. These are the times for one category, with half its
+items pending.
 
-Counting by points keeps the scores short if the numbers are whole. With 100,000 items out of up to ten
-million in one such category, half of them pending, `results` and `range` take under 0.5 s, and `plan` 3 s.
+| Card | `results` | `range` |
+|-|-|-|
+| 100,000 items out of up to ten million, with or without bonus points | 0.4 to 0.8 s | 0.8 to 1 s |
+| The same, counted by points | 0.4 to 0.6 s | 0.7 s |
+| 20,000 items whose weights have different denominators, up to 20,000 | 0.8 s | 0.2 s |
+| The same with denominators of up to ten million | 4 s, and 1 GB | 0.5 s |
+
+Weights with many different denominators make every effective weight long, which whole weights avoid. In
+a category that counts by points, the denominators of each `out_of` count as the weights' do. If those are
+whole, its scores stay short, and `plan` takes 3 s for 100,000 items with no bonus points.
 
 These are the times for `plan`, with half the items pending and a cap and a minimum on every category.
 Unless a row says otherwise, most items have bonus points, and many have a minimum.
@@ -216,10 +226,12 @@ Unless a row says otherwise, most items have bonus points, and many have a minim
 | 100 items, in categories of 10 with drops | 5 ms |
 | 10,000 items out of up to ten million, in categories of 10, 100 or 10,000 with drops | 0.5 to 1.2 s |
 | 100,000 such items, in categories of 10 with drops | 12 s, and 2 GB |
+| 100,000 such items in one category, with no drops, cap or minimums | 15 to 35 s, and up to 5.2 GB |
 | 10,000 such items, whose weights have many different denominators | 8 s |
 | 10,000 items out of up to 100, nested 1,000 deep | 2 to 4 s |
 | The same nested 10,000 deep, with no bonus points or minimums on the items | 4 to 8 s |
 | The same nested 10,000 deep, with them | 20 to 40 s, and 1.6 GB |
 
-Nesting uses the stack: in a native build 10,000 levels work and 100,000 panic, so limit the depth of
-trees from untrusted input.
+Nesting uses the stack, so limit the depth of trees from untrusted input. In a native build, 10,000 levels
+work and 100,000 panic. In a JavaScript build run by Node, 1,000 levels work and 10,000 panic. Between those
+it depends on the card: a plain chain of 3,000 works, but with a minimum at each level, `plan` panics at 1,500.

@@ -28,6 +28,19 @@ fn check_card_of_mixed_scales() {
   }
 }
 
+// Each weight has a different denominator, and half the items are pending.
+fn check_range_of_mixed_weights() {
+  count = 20_000
+  items = List.filled_by(count, i => item("{i}", out_of: 100, weight: ratio(1, 1_000_000 + i)))
+  var card = Scorecard(category("All", items))
+  for i in 0..count by 2 { card.score("{i}", 50 + i % 41) }
+
+  range = tasks.isolated(tasks.Limits { cpu: :total(30s) }, f: () => card.range())
+  if range?.worst.to_percent(9) != "34.996779477%" or range?.best.to_percent(9) != "84.996754723%" {
+    panic("the range of the card with mixed weights is wrong")
+  }
+}
+
 fn check_deep_card() {
   var node = item("Deep", out_of: 10)
   for level in 0..10_000 { node = category("{level}", [node]) }
@@ -57,6 +70,7 @@ fn check_deep_minimums() {
 fn main() {
   check_wide_card()
   check_card_of_mixed_scales()
+  check_range_of_mixed_weights()
   check_deep_card()
   check_deep_minimums()
 }
