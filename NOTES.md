@@ -1,12 +1,5 @@
 # Notes
 
-## Open question
-What should a category that counts by points drop, if its items are out of different amounts? Dropping
-the lowest score would break rule 1. With one drop, 36 of 90, 5 of 10 and 10 of 10 make 75%. Raise the
-36 to 54, and the 5 is dropped in its place, which makes 64%. So such a category is refused for now, as
-one with unequal weights is. It could instead drop whichever items leave the highest score. That keeps
-rule 1, but those aren't always the lowest.
-
 ## Rules that must always hold
 1. Raising an item's score never lowers the score of any category above it.
 2. An excused item gives the same result as one that was never listed. That covers the scores, the
@@ -24,6 +17,7 @@ rule 1, but those aren't always the lowest.
 11. Raising a score that I already have never raises a share.
 12. Before its cap, a category that counts by points scores exactly the points earned over the points
     possible on the items that it keeps, with their weights applied.
+13. A program that imports the package can be released, whichever of its calls it makes.
 
 ## Other rules
 - A category never drops its last child, however many it's told to drop.
@@ -33,8 +27,9 @@ rule 1, but those aren't always the lowest.
   no score or a weight of 0 uses up no drop, and is never flagged.
 - A category that drops is refused unless all its children have equal weights.
 - If it also counts by points, it's refused as `unequal_out_of` unless its items are all out of the
-  same amount. They may differ if their weights are 0, or if it drops all but one of those listed, since
-  rule 1 is safe then.
+  same amount, since dropping the lowest score would break rule 1. With one drop, 36 of 90, 5 of 10 and
+  10 of 10 make 75%. Raise the 36 to 54, and the 5 is dropped in its place, which makes 64%. They may
+  differ if their weights are 0, or if it drops all but one of those listed, since rule 1 is safe then.
 - A category that counts by points and is given a category is refused as `category_among_points`, even
   if that child is empty or has a weight of 0. Any other reason that `category` has comes first.
 - A category in which nothing counts has no score and no minimum to meet, and its weight goes to its

@@ -19,8 +19,8 @@ These all follow README.md or NOTES.md, but could hurt a user. The likeliest com
 
 1. **Homework of mixed sizes can't drop its lowest.** By points, items out of 10, 20 and 50 with one drop
    are refused as `unequal_out_of`, though the ticket says that such a category can drop "like any other".
-   The first two alone are accepted, so a working description fails when a third is added. This is the
-   open question in NOTES.md.
+   The first two alone are accepted, so a working description fails when a third is added. The owner
+   has since settled that it stays refused, and NOTES.md gives the reason.
 2. **The best score can need the final exam to be excused.** With a quiz of weight 10 at 15 out of 10, and
    a pending exam of weight 90, the range is 15% to 150%. Full marks on the exam give 105%, and there's
    no plan for 110%. Nothing in the range says that it counted on an excusal.
