@@ -47,6 +47,8 @@ pub fn select(parts: [Part], drop_lowest: Int) -> Selection {
   var selection = keep_required(parts, candidates, drop_lowest)
   spec required = selection.is_kept
   candidates.retain(candidate => not selection.is_kept[candidate.index])
+
+  // Those that are left are the parts that count and aren't kept yet, still from the best down.
   proof others_are_listed(parts, required, ranked, candidates)
   selection.keep_helpful(parts, candidates)
   proof selection_is_best(parts, ranked, drop_lowest, required, selection)
@@ -218,6 +220,8 @@ fn Selection.keep_helpful(edit self, parts: [Part], others: [Candidate]) {
     invariant 0 <= count <= limit <= others.size and @is_kept == required
     invariant count == 0 or helps(parts, required, others, count - 1)
     invariant not helps(parts, required, others, limit)
+
+    // The totals include those that help, which are only flagged at the end.
     invariant covers_first(parts, required, others, count, @weight.value(), @weighted_score.value())
     decreases limit - count
 

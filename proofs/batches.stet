@@ -52,6 +52,7 @@ proof fn totals_associate(weight: Rational, score: Rational, left: Totals, right
   claim score.plus(left.weighted_score.value()).plus(right.weighted_score.value())
     == score.plus(left.weighted_score.value().plus(right.weighted_score.value()))
 
+  // Each total is an ordinary sum.
   rational.plus_associates(weight, left.weight.value(), right.weight.value())
   rational.plus_associates(score, left.weighted_score.value(), right.weighted_score.value())
 }
@@ -157,11 +158,8 @@ proof fn totals_show_help(
   claim helps_after(parts, kept, others, count, level) == is_helpful(level, weight, score)
 
   more = with_first(kept, others, count)
-  unfold helps_after(parts, kept, others, count, level)
-  unfold covers_first(parts, kept, others, count, weight, score)
   first_add_up(parts, kept, others, count)
   weight_is_positive(parts, more, parts.size)
-  prove more.has(true) == weight.is_positive()
   if more.has(true) { rational.over_keeps_order(score, weight, level) }
 }
 
@@ -184,7 +182,6 @@ proof fn mean_keeps_its_side(parts: [Part], kept: [Bool], index: Int, level: Rat
   score = total_score(parts, kept, parts.size)
   own_weight = parts[index].weight.value()
   one_more_kept(parts, kept, index, parts.size)
-  weight_is_positive(parts, kept, parts.size)
   weight_is_positive(parts, more, parts.size)
   rational.over_keeps_order(score, weight, level)
   rational.over_keeps_order(score.plus(own_weight.times(own)), weight.plus(own_weight), level)
@@ -213,9 +210,7 @@ proof fn helps_sooner(parts: [Part], kept: [Bool], others: [Candidate], count: I
   if count < rank {
     fewer = with_first(kept, others, count)
     helps_sooner(parts, kept, others, count + 1, rank)
-    unfold helps_after(parts, kept, others, count, level)
     unfold helps_after(parts, kept, others, count + 1, level)
-    first_add_up(parts, kept, others, count)
     if fewer.has(true) {
       mean_keeps_its_side(parts, fewer, others[count].index, level)
     }
@@ -231,10 +226,6 @@ proof fn helps_stays_above(parts: [Part], kept: [Bool], others: [Candidate], ran
   claim helps(parts, kept, others, rank) == helps_after(parts, kept, others, rank + 1, level)
 
   fewer = with_first(kept, others, rank)
-  unfold helps_after(parts, kept, others, rank, level)
-  unfold helps_after(parts, kept, others, rank + 1, level)
-  first_add_up(parts, kept, others, rank)
-  prove fewer[others[0].index]
   mean_keeps_its_side(parts, fewer, others[rank].index, level)
 }
 
@@ -254,16 +245,8 @@ proof fn cut_is_settled(parts: [Part], kept: [Bool], others: [Candidate], count:
 
   claim adds_helpful(parts, kept, more)
 
-  first_add_up(parts, kept, others, count)
-  if count < others.size {
-    unfold helps_after(parts, kept, others, count, others[count].score.value())
-  }
-
   if count > 0 {
-    unfold helps_after(parts, kept, others, count - 1, others[count - 1].score.value())
-    first_add_up(parts, kept, others, count - 1)
     mean_moves_toward(parts, with_first(kept, others, count - 1), others[count - 1].index)
-    prove mean_of(parts, more).at_most(others[count - 1].score.value())
   }
 
   prove every rank in 0..count { mean_of(parts, more).at_most(others[rank].score.value()) }
@@ -280,18 +263,10 @@ proof fn cut_takes_at_most_the_best(parts: [Part], kept: [Bool], others: [Candid
   if count > 0 {
     level = others[count - 1].score.value()
     helps_sooner(parts, kept, others, 0, count - 1)
-    unfold helps_after(parts, kept, others, 0, level)
-    prove level.at_most(others[0].score.value())
     if count > 1 and not kept.has(true) {
       helps_sooner(parts, kept, others, 1, count - 1)
-      unfold helps_after(parts, kept, others, 1, level)
-      first_add_up(parts, kept, others, 1)
-      prove with_first(kept, others, 1)[others[0].index]
       mean_is_at_least(parts, with_first(kept, others, 1), level)
-      prove false
     }
-  } else if others.size > 0 {
-    unfold helps_after(parts, kept, others, 0, others[0].score.value())
   }
 }
 
@@ -357,14 +332,6 @@ proof fn judged_after(
   claim covers_first(parts, kept, others, last + 1, weight, score)
   claim last == 0 or helps(parts, kept, others, last) == is_helpful(level, weight, score)
 
-  unfold covers_first(
-    parts,
-    kept,
-    others,
-    count,
-    so_far.weight.value(),
-    so_far.weighted_score.value(),
-  )
   rational.plus_associates(
     total_weight(parts, kept, parts.size),
     weight_of_first(others, count),
@@ -392,7 +359,6 @@ proof fn search_ends(parts: [Part], others: [Candidate], so_far: Selection, coun
     and score == total_score(parts, more, parts.size)
   claim adds_helpful(parts, kept, more) and adds_at_most_the_best(parts, others, kept, more)
 
-  unfold covers_first(parts, kept, others, count, weight, score)
   first_add_up(parts, kept, others, count)
   cut_is_settled(parts, kept, others, count)
   cut_takes_at_most_the_best(parts, kept, others, count)

@@ -53,7 +53,6 @@ proof fn lowest_are_dropped(
   require selection.adds_up(parts), adds_at_most_the_best(parts, others, required, kept)
 
   claim if has_no_options(parts) { selection.drops_just_the_lowest(parts, drop_lowest) } by {
-    prove keeps_the_top(ranked, required)
     drops_leave_the_kept(parts, required, parts.size)
 
     // Each part that's kept is at least as good as the best of the others, and so is their mean.
@@ -71,9 +70,7 @@ proof fn lowest_are_dropped(
 
     prove drops_used(parts, kept, parts.size)
       == min(drop_lowest, max(parts.count(part => part.must_count()) - 1, 0))
-    prove keeps_the_top(ranked, kept)
     dropped_rank_below(parts, ranked, kept)
-    unfold selection.drops_just_the_lowest(parts, drop_lowest)
   }
 }
 
@@ -106,10 +103,11 @@ proof fn one_part_is_left(parts: [Part], drop_lowest: Int, selection: Selection)
 
   claim kept.count_of(true) == 1
 
-  counted = parts.count(part => part.must_count())
-  unfold selection.drops_just_the_lowest(parts, drop_lowest)
   drops_leave_the_kept(parts, kept, parts.size)
-  prove drops_used(parts, kept, parts.size) + kept.count_of(true) == counted
+
+  // Each part that counts is dropped or kept, and the drops take all but one.
+  prove drops_used(parts, kept, parts.size) + kept.count_of(true)
+    == parts.count(part => part.must_count())
 }
 
 pub proof fn same_parts_give_same_drops(

@@ -127,11 +127,7 @@ proof fn lowest_kept_is_the_border(
     is_split_at(children, kept, border.trend, level.value(), children.size)
   }
 
-  least = mean.value_of(parts[lowest].score)
   mean.dropped_are_lowest(parts, drop_lowest, selection)
-  prove every i, part in parts {
-    if part.is_counted() and not kept[i] { mean.value_of(part.score).at_most(least) }
-  }
 }
 
 proof fn kept_trends_give_mean(
