@@ -272,6 +272,11 @@ proof fn any_choice_is_below(
   } by {
     if actual[i].is_counted() {
       weight = actual[i].weight.value()
+
+      // A drop's price is what any part would add at the border, since their weights are equal.
+      prove drop_lowest == 0 or price == weight.times(border.minus(level))
+      prove lines.surplus(level, i) == weight.times(lines.bound(i).minus(level))
+      prove drop_lowest > 0 or (kept[i] and lines.kept[i])
       rational.distance_keeps_order(weight, value_of(actual[i].score), lines.bound(i), level)
       rational.distance_keeps_order(weight, value_of(actual[i].score), border, level)
       rational.distance_keeps_order(weight, border, lines.bound(i), level)
