@@ -53,24 +53,77 @@ proof fn lowest_are_dropped(
   require selection.adds_up(parts), adds_at_most_the_best(parts, others, required, kept)
 
   claim if has_no_options(parts) { selection.drops_just_the_lowest(parts, drop_lowest) } by {
-    drops_leave_the_kept(parts, required, parts.size)
-
-    // Each part that's kept is at least as good as the best of the others, and so is their mean.
-    if required.has(true) and others.first() is some(best) {
-      prove drops_the_lowest(parts, required)
-      prove is_dropped(parts, required, best.index)
-      mean_is_at_least(parts, required, best.score.value())
-      prove kept == required
+    if required.has(true) {
+      required_are_enough(parts, ranked, others, drop_lowest, required, kept)
+    } else {
+      best_is_put_back(parts, ranked, drop_lowest, required, kept)
     }
 
-    // If the drops would take every part, the best one is put back.
-    if not required.has(true) and ranked.size > 0 {
-      one_more_kept(parts, required, ranked[0].index, parts.size)
-    }
-
-    prove drops_used(parts, kept, parts.size)
-      == min(drop_lowest, max(parts.count(part => part.must_count()) - 1, 0))
     dropped_rank_below(parts, ranked, kept)
+  }
+}
+
+// The top candidates are kept, and every drop is used, short of the last part.
+spec fn keeps_all_but_the_drops(
+  parts: [Part],
+  ranked: [Candidate],
+  drop_lowest: Int,
+  kept: [Bool],
+) -> Bool {
+  kept.size == parts.size
+    and keeps_the_top(ranked, kept)
+    and drops_used(parts, kept, parts.size)
+      == min(drop_lowest, max(parts.count(part => part.must_count()) - 1, 0))
+}
+
+proof fn required_are_enough(
+  parts: [Part],
+  ranked: [Candidate],
+  others: [Candidate],
+  drop_lowest: Int,
+  required: [Bool],
+  kept: [Bool],
+) {
+  require has_no_options(parts), is_ranking(parts, ranked), required.has(true)
+  require keeps_best_required(parts, ranked, required),
+    uses_every_drop(parts, drop_lowest, required)
+  require lists_others(parts, required, others),
+    adds_at_most_the_best(parts, others, required, kept)
+
+  claim keeps_all_but_the_drops(parts, ranked, drop_lowest, kept)
+
+  // Each part that's kept is at least as good as the best of the others, and so is their mean.
+  if others.first() is some(best) {
+    prove drops_the_lowest(parts, required)
+    prove is_dropped(parts, required, best.index)
+    mean_is_at_least(parts, required, best.score.value())
+  }
+
+  prove kept == required
+  drops_leave_the_kept(parts, required, parts.size)
+}
+
+// If the drops would take every part, the best one is put back.
+proof fn best_is_put_back(
+  parts: [Part],
+  ranked: [Candidate],
+  drop_lowest: Int,
+  required: [Bool],
+  kept: [Bool],
+) {
+  require has_no_options(parts),
+    not required.has(true),
+    uses_every_drop(parts, drop_lowest, required)
+  require lists_others(parts, required, ranked),
+    adds_at_most_the_best(parts, ranked, required, kept)
+
+  claim keeps_all_but_the_drops(parts, ranked, drop_lowest, kept)
+
+  nothing_kept(parts, required, parts.size)
+  if ranked.size > 0 {
+    one_more_kept(parts, required, ranked[0].index, parts.size)
+  } else {
+    no_drops_used(parts, required, parts.size)
   }
 }
 
