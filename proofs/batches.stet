@@ -210,7 +210,6 @@ proof fn helps_sooner(parts: [Part], kept: [Bool], others: [Candidate], count: I
   if count < rank {
     fewer = with_first(kept, others, count)
     helps_sooner(parts, kept, others, count + 1, rank)
-    unfold helps_after(parts, kept, others, count + 1, level)
     if fewer.has(true) {
       mean_keeps_its_side(parts, fewer, others[count].index, level)
     }
@@ -249,6 +248,7 @@ proof fn cut_is_settled(parts: [Part], kept: [Bool], others: [Candidate], count:
     mean_moves_toward(parts, with_first(kept, others, count - 1), others[count - 1].index)
   }
 
+  // The others are in order, so the mean lies between those that are kept and the rest.
   prove every rank in 0..count { mean_of(parts, more).at_most(others[rank].score.value()) }
   prove every rank in count..others.size {
     more.has(true) and others[rank].score.value().at_most(mean_of(parts, more))

@@ -120,11 +120,7 @@ proof fn best_is_put_back(
   claim keeps_all_but_the_drops(parts, ranked, drop_lowest, kept)
 
   nothing_kept(parts, required, parts.size)
-  if ranked.size > 0 {
-    one_more_kept(parts, required, ranked[0].index, parts.size)
-  } else {
-    no_drops_used(parts, required, parts.size)
-  }
+  if ranked.size > 0 { one_more_kept(parts, required, ranked[0].index, parts.size) }
 }
 
 proof fn dropped_rank_below(parts: [Part], ranked: [Candidate], kept: [Bool]) {
