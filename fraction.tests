@@ -99,6 +99,17 @@ test "decimals are read exactly" {
   expect Fraction.parse(".5") == percent(50)
 }
 
+test "a number needn't be written in its shortest form" {
+  expect Fraction.parse("5.") == whole(5)
+  expect Fraction.parse("007") == whole(7)
+  expect Fraction.parse("-0") == whole(0)
+  expect Fraction.parse("6/4") is some(number) and "{number}" == "3/2"
+}
+
+test "a plus sign, a percent sign and a comma are refused" {
+  expect Fraction.parse(each("+5", "50%", "1,000")) is none
+}
+
 test "other text is refused" {
   text = each("", ".", "-", "--1", "1/0", "1/", "/2", "1/-2", "1.2.3", "1.5/2", " 1", "1e3", "½")
   expect Fraction.parse(text) is none

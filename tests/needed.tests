@@ -74,3 +74,18 @@ test "the answer is the first that counting up finds" (
     expect card.points_needed(name, target, others) == first
   }
 }
+
+test "an item that may be dropped needs nothing, until the target is above the others' mean" {
+  quizzes = ["Quiz 1", "Quiz 2", "Quiz 3"].map(name => item(name, out_of: 10))
+  var card = Scorecard(category("Quizzes", quizzes, drop_lowest: 1))
+  card.score("Quiz 1", 8)
+  card.score("Quiz 2", 9)
+  expect card.points_needed("Quiz 3", percent(85)) == whole(0)
+  expect card.points_needed("Quiz 3", percent(86)) == whole(9)
+  expect card.points_needed("Quiz 3", percent(95)) == whole(10)
+  expect card.points_needed("Quiz 3", percent(96)) is none
+
+  plan = card.plan(percent(86)) else panic("86% is in reach")
+  expect plan.level == percent(82) and plan.score == percent(90)
+  expect plan.items["Quiz 3"].points == whole(9)
+}

@@ -139,3 +139,14 @@ test "a problem says what it's about" {
   above_cap = Problem { name: "Safety", reason: :minimum_above_cap }
   expect "{above_cap}" == `"Safety" has a minimum above its cap`
 }
+
+test "a child with a weight of 0 isn't equal to those that may be dropped" {
+  quizzes = List.filled_by(4, i => item("Quiz {i + 1}", 10, weight: whole(Int(i < 3))))
+  refusal = Problem { name: "Quizzes", reason: :unequal_weights }
+  expect category("Quizzes", quizzes, drop_lowest: 1) fails Problem {
+    name: "Quizzes",
+    reason: :unequal_weights,
+  }
+
+  expect "{refusal}" == `"Quizzes" drops its lowest children, so they need equal weights`
+}

@@ -221,3 +221,34 @@ test "a refusal by points says why" {
   expect "{uneven}"
     == `"Work" counts by points and drops its lowest items, so they need equal sizes`
 }
+
+test "with bonus points, the best score can need an excusal that no plan counts on" {
+  items = [
+    item("Warm-up", out_of: 10, bonus: whole(5)),
+    item("Main", out_of: 40),
+    item("Extra", out_of: 10, bonus: whole(10)),
+  ]
+
+  var card = Scorecard(category("Labs", items, by_points: true))
+  card.score("Warm-up", 15)
+  expect card.results(pending: :maximum).score == percent(125)
+  expect card.range()?.worst == percent(25) and card.range()?.best == percent(175)
+
+  plan = card.plan(percent(120)) else panic("120% is in reach")
+  expect plan.level == percent(170)
+  expect plan.items["Main"].points == whole(40) and plan.items["Extra"].points == whole(17)
+  expect card.plan(percent(130)) is none
+
+  card.excuse("Main")
+  expect card.results(pending: :maximum).score == percent(175)
+}
+
+test "counting by points leaves the caller's list as it was" {
+  items: List<Node> = [item("Sheet", out_of: 10), item("Report", out_of: 90)]
+  for (by_points, expected) in [(true, 83), (true, 83), (false, 55)] {
+    var card = Scorecard(category("Homework", items, by_points: by_points))
+    card.score("Sheet", 2)
+    card.score("Report", 81)
+    expect card.results(pending: :left_out).score == percent(expected)
+  }
+}

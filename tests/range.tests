@@ -138,3 +138,20 @@ test "with many items pending, the best score can be had" (seed: u64, count: u8,
 
   expect card.results(pending: :left_out).score == best
 }
+
+test "a minimum that the best score misses isn't lost, while an excusal could avoid it" {
+  resits = category("Resits", [item("Resit", out_of: 10)], cap: percent(50))
+  block = category("Block", [resits], minimum: percent(60))
+  var card = Scorecard(category("Course", [item("Test", out_of: 10), block]))
+  card.score("Test", 2)
+  expect range_of(card) == Range {
+    worst: percent(10),
+    best: percent(35),
+    minimums_at_risk: ["Block"],
+    minimums_lost: [],
+  }
+
+  at_most = card.results(pending: :maximum)
+  expect at_most.score == percent(35) and at_most.missed_minimums == ["Block"]
+  expect card.plan(whole(0)) is none
+}

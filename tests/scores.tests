@@ -115,3 +115,15 @@ test "an item that's nested 200 levels deep still counts" {
   expect card.results(pending: :zero).lines["Deep"].effective_weight == share
   expect card.points_needed("Deep", percent(100), others: :maximum) == whole(1)
 }
+
+test "names that differ in case or spaces are different items" {
+  var card = Scorecard(category("All", ["Quiz", "quiz", "Quiz "].map(name => item(name, 10))))
+  card.score("Quiz", 3)
+  card.score("quiz", 6)
+  card.score("Quiz ", 9)
+  expect card.results(pending: :left_out).score == percent(60)
+  expect card.score("QUIZ", 5) fails Problem { name, reason }
+    and "{Problem { name, reason }}" == `"QUIZ" isn't an item of this scorecard`
+  expect card.points_needed("Quiz", percent(50)) fails Problem { name, reason }
+    and "{Problem { name, reason }}" == `"Quiz" isn't pending`
+}

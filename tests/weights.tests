@@ -61,3 +61,14 @@ test "a score that only meets its cap isn't flagged as capped" {
   card.score("North quality", ratio(451, 100))
   expect card.results(pending: :left_out).lines["Sites"].is_capped
 }
+
+test "a category that's capped at 0% scores nothing, but keeps its weight" {
+  late = category("Late", [item("Essay", out_of: 10)], cap: percent(0))
+  var card = Scorecard(category("Course", [late, item("Exam", out_of: 10)]))
+  card.score("Essay", 7)
+  line = card.results(pending: :zero).lines["Late"]
+  expect line.score == whole(0) and line.is_capped and line.effective_weight == ratio(1, 2)
+  expect card.range()?.worst == percent(0) and card.range()?.best == percent(50)
+  expect card.plan(percent(40))?.items["Exam"].points == whole(8)
+  expect card.plan(percent(51)) is none
+}
