@@ -1,6 +1,6 @@
 // Chooses which of a category's children count, and takes their weighted mean.
 
-part proofs/selection, proofs/batches, proofs/means, proofs/drops, proofs/bounds
+part proofs/totals, proofs/selection, proofs/batches, proofs/means, proofs/drops, proofs/bounds
 
 import ./fraction { Fraction, whole }
 import ./rational { Rational, integer }
@@ -13,22 +13,47 @@ pub fn Part.counts(self) -> Bool { @score is not none and @weight.sign() > 0 }
 
 pub fn Part.is_required(self) -> Bool { @counts() and not @is_optional }
 
-// The parts that are kept, with the totals of their weights and of their weighted scores.
-pub data Selection { is_kept: List<Bool>, weight: Fraction, weighted_score: Fraction }
+// What some parts add up to: their weights, and their scores times their weights.
+pub data Totals { weight: Fraction, weighted_score: Fraction }
 
-pub fn Selection.empty() -> Selection {
-  Selection { is_kept: [], weight: whole(0), weighted_score: whole(0) }
+fn Totals.zero() -> Totals { Totals { weight: whole(0), weighted_score: whole(0) } }
+
+fn Totals.add(self, other: Totals) -> Totals {
+  Totals {
+    weight: @weight.add(other.weight),
+    weighted_score: @weighted_score.add(other.weighted_score),
+  }
 }
 
-// Returns none if no part is kept.
-pub fn Selection.mean(self) -> Fraction? {
+// Returns none for the totals of no parts.
+fn Totals.mean(self) -> Fraction? {
   claim result?.value() == @mean_value()
 
   if @weight.sign() > 0 { @weighted_score.div(@weight) } else { none }
 }
 
-// A part that counts, and its position among all the parts.
-data Candidate { index: Size, weight: Fraction, score: Fraction }
+// Whether a part with this score would raise the mean, or be the first to give it a value. It
+// doesn't divide the totals, since that takes the gcd of two long numbers.
+fn Totals.would_rise_with(self, score: Fraction) -> Bool {
+  claim result == @are_helped_by(score.value())
+
+  @weight.sign() <= 0 or @weighted_score.is_below(@weight.mul(score))
+}
+
+// Which parts are kept, and what those add up to.
+pub data Selection { is_kept: List<Bool>, totals: Totals }
+
+pub fn Selection.empty() -> Selection { Selection { is_kept: [], totals: Totals.zero() } }
+
+// Returns none if no part is kept.
+pub fn Selection.mean(self) -> Fraction? {
+  claim result?.value() == @mean_value()
+
+  @totals.mean()
+}
+
+// A part that counts, by its position among all the parts.
+data Candidate { index: Size, score: Fraction }
 
 fn Candidate.outranks(self, other: Candidate) -> Bool {
   if @index < other.index { not @score.is_below(other.score) } else { other.score.is_below(@score) }
@@ -44,13 +69,13 @@ pub fn select(parts: [Part], drop_lowest: Int) -> Selection {
 
   var candidates = best_first(parts)
   spec ranked = candidates
-  var selection = keep_required(parts, candidates, drop_lowest)
-  spec required = selection.is_kept
-  candidates.retain(candidate => not selection.is_kept[candidate.index])
+  is_kept = keep_required(parts, candidates, drop_lowest)
+  spec required = is_kept
+  candidates.retain(candidate => not is_kept[candidate.index])
 
   // Those that are left are the parts that count and aren't kept yet, still from the best down.
   proof others_are_listed(parts, required, ranked, candidates)
-  selection.keep_helpful(parts, candidates)
+  selection = keep_helpful(parts, is_kept, candidates)
   proof selection_is_best(parts, ranked, drop_lowest, required, selection)
   proof lowest_are_dropped(parts, ranked, candidates, drop_lowest, required, selection)
   selection
@@ -64,9 +89,7 @@ fn best_first(parts: [Part]) -> List<Candidate> {
   for index, part in parts {
     invariant lists_parts(parts, candidates, index)
 
-    if part.counts() and part.score is some(score) {
-      candidates.push(Candidate { index, weight: part.weight, score })
-    }
+    if part.counts() and part.score is some(score) { candidates.push(Candidate { index, score }) }
   }
 
   candidates.sort_with((a, b) => b.score.is_below(a.score))
@@ -83,13 +106,12 @@ fn best_first(parts: [Part]) -> List<Candidate> {
   candidates
 }
 
-// Keeps the required parts, apart from the lowest few.
-fn keep_required(parts: [Part], ranked: [Candidate], drop_lowest: Int) -> Selection {
+// Flags the required parts, apart from the lowest few.
+fn keep_required(parts: [Part], ranked: [Candidate], drop_lowest: Int) -> List<Bool> {
   proved require is_ranking(parts, ranked) and drop_lowest >= 0
 
-  claim result.adds_up(parts)
-  claim keeps_best_required(parts, ranked, result.is_kept)
-  claim uses_every_drop(parts, drop_lowest, result.is_kept)
+  claim keeps_best_required(parts, ranked, result)
+  claim uses_every_drop(parts, drop_lowest, result)
 
   var is_kept = List.filled(parts.size, false)
   var left_out = parts.count(part => part.is_required())
@@ -110,10 +132,62 @@ fn keep_required(parts: [Part], ranked: [Candidate], drop_lowest: Int) -> Select
   }
 
   proof no_drops_used(parts, is_kept, parts.size)
-  totals = add_up(parts, is_kept, 0, parts.size)
-  proof rational.identities(totals.weight.value())
-  proof rational.identities(totals.weighted_score.value())
-  Selection { is_kept, weight: totals.weight, weighted_score: totals.weighted_score }
+  is_kept
+}
+
+// Keeps the parts that `is_kept` flags, and the best of the others for as long as each would help.
+// Adding them to the long totals one at a time would be slow, so this takes them in batches. Those
+// grow with the number that have helped, so that little is added up in vain, and halve once one has
+// gone too far.
+fn keep_helpful(parts: [Part], take is_kept: List<Bool>, others: [Candidate]) -> Selection {
+  spec required = old is_kept
+
+  proved require lists_others(parts, is_kept, others)
+
+  claim result.adds_up(parts) and adds_helpful(parts, required, result.is_kept)
+  claim adds_at_most_the_best(parts, others, required, result.is_kept)
+
+  var totals = add_up_kept(parts, is_kept)
+  var count = 0, limit = others.size
+  while count < limit {
+    // The first `count` help and are in the totals, and the one at `limit` doesn't help.
+    invariant 0 <= count <= limit <= others.size
+    invariant count == 0 or helps(parts, required, others, count - 1)
+    invariant not helps(parts, required, others, limit)
+    invariant totals.are_of(parts, with_first(required, others, count))
+    decreases limit - count
+
+    // The whole batch helps if its last and lowest is above the mean both before and after.
+    last = count + min(count / 2, (limit - count - 1) / 2)
+    lowest = others[last].score
+    proof judged_before(parts, required, others, count, last, totals)
+    if not totals.would_rise_with(lowest) {
+      limit = last
+      continue
+    }
+
+    positions = others[count..last + 1].map(other => other.index)
+    batch = add_up(parts, positions)
+    extended = totals.add(batch)
+    proof batch_adds_up(parts, required, others, count, positions)
+    proof judged_after(parts, required, others, last, extended)
+    if last == count or extended.would_rise_with(lowest) {
+      totals = extended
+      count = last + 1
+    } else {
+      limit = last
+    }
+  }
+
+  proof cut_is_settled(parts, required, others, count)
+  proof cut_takes_at_most_the_best(parts, required, others, count)
+  for rank in 0..count {
+    invariant is_kept == with_first(required, others, rank)
+
+    is_kept[others[rank].index] = true
+  }
+
+  Selection { is_kept, totals }
 }
 
 // The mean of the parts that `is_kept` flags, or none if it flags none.
@@ -122,137 +196,48 @@ pub fn of_kept(parts: [Part], is_kept: [Bool]) -> Fraction? {
 
   claim result?.value() == if is_kept.has(true) { mean_of(parts, is_kept) } else { none }
 
-  totals = add_up(parts, is_kept, 0, parts.size)
-  proof rational.identities(totals.weight.value())
-  proof rational.identities(totals.weighted_score.value())
   proof weight_is_positive(parts, is_kept, parts.size)
-  if totals.weight.sign() > 0 { totals.weighted_score.div(totals.weight) } else { none }
+  add_up_kept(parts, is_kept).mean()
 }
 
-data Totals { weight: Fraction, weighted_score: Fraction }
+fn add_up_kept(parts: [Part], is_kept: [Bool]) -> Totals {
+  proved require keeps_only_counted(parts, is_kept)
 
-fn Totals.add(self, other: Totals) -> Totals {
-  Totals {
-    weight: @weight.add(other.weight),
-    weighted_score: @weighted_score.add(other.weighted_score),
+  claim result.are_of(parts, is_kept)
+
+  var positions = List<Size>()
+  for index, is_flagged in is_kept {
+    invariant are_counted_at(parts, positions)
+    invariant weight_at(parts, positions) == total_weight(parts, is_kept, index)
+    invariant score_at(parts, positions) == total_score(parts, is_kept, index)
+
+    if is_flagged { positions.push(index) }
   }
+
+  add_up(parts, positions)
 }
 
-// Adds up the kept parts from `start` to `end`. An exact total gets longer with each new
-// denominator, so this adds by halves, which leaves only a few of the sums long.
-fn add_up(parts: [Part], is_kept: [Bool], start: Size, end: Size) -> Totals {
-  proved require start <= end <= parts.size and keeps_only_counted(parts, is_kept)
-  decreases end - start
+// Adds up the parts at these positions. An exact total gets longer with each new denominator, so
+// this adds by halves, which leaves only a few of the sums long.
+fn add_up(parts: [Part], positions: [Size]) -> Totals {
+  proved require are_counted_at(parts, positions)
+  decreases positions.size
 
-  claim total_weight(parts, is_kept, end)
-    == total_weight(parts, is_kept, start).plus(result.weight.value())
-  claim total_score(parts, is_kept, end)
-    == total_score(parts, is_kept, start).plus(result.weighted_score.value())
+  claim result.weight.value() == weight_at(parts, positions)
+  claim result.weighted_score.value() == score_at(parts, positions)
 
-  spec weight_before = total_weight(parts, is_kept, start)
-  spec score_before = total_score(parts, is_kept, start)
-  if end - start > 1 {
-    middle = (start + end) / 2
-    left = add_up(parts, is_kept, start, middle)
-    right = add_up(parts, is_kept, middle, end)
-    proof totals_associate(weight_before, score_before, left, right)
-    return left.add(right)
+  if positions.size > 1 {
+    middle = positions.size / 2
+    proof halves_add_up(parts, positions, middle)
+    return add_up(parts, positions[..middle]).add(add_up(parts, positions[middle..]))
   }
 
-  if start < end and is_kept[start] {
-    part = parts[start]
-    score = part.score else panic("a part that's kept has a score")
-    return Totals { weight: part.weight, weighted_score: part.weight.mul(score) }
-  }
-
-  proof rational.identities(weight_before)
-  proof rational.identities(score_before)
-  Totals { weight: whole(0), weighted_score: whole(0) }
-}
-
-// Adds up the candidates from `start` to `end`, by halves too.
-fn add_up_candidates(candidates: [Candidate], start: Size, end: Size) -> Totals {
-  proved require start < end <= candidates.size
-  decreases end - start
-
-  claim result.are_of(candidates, start, end)
-
-  if end - start > 1 {
-    middle = (start + end) / 2
-    left = add_up_candidates(candidates, start, middle)
-    right = add_up_candidates(candidates, middle, end)
-    proof totals_associate(
-      weight_of_first(candidates, start),
-      score_of_first(candidates, start),
-      left,
-      right,
-    )
-    return left.add(right)
-  }
-
-  only = candidates[start]
-  Totals { weight: only.weight, weighted_score: only.weight.mul(only.score) }
-}
-
-// Whether a part with this score would raise the mean of these totals, or be the first to give it a
-// value. It doesn't divide them, since that takes the gcd of two long numbers.
-fn would_help(score: Fraction, weight: Fraction, weighted_score: Fraction) -> Bool {
-  claim result == is_helpful(score.value(), weight.value(), weighted_score.value())
-
-  weight.sign() <= 0 or weighted_score.is_below(weight.mul(score))
-}
-
-// Also keeps the best of the other parts, for as long as each would help. Adding them to the long
-// totals one at a time would be slow, so this takes them in batches. Those grow with the number
-// that have helped, so that little is added up in vain, and halve once one has gone too far.
-fn Selection.keep_helpful(edit self, parts: [Part], others: [Candidate]) {
-  spec required = old @is_kept
-
-  proved require @adds_up(parts) and lists_others(parts, @is_kept, others)
-
-  claim @adds_up(parts) and adds_helpful(parts, required, @is_kept)
-  claim adds_at_most_the_best(parts, others, required, @is_kept)
-
-  proof search_starts(parts, others, self)
-  var count = 0, limit = others.size
-  while count < limit {
-    // The first `count` help, and the one at `limit` doesn't.
-    invariant 0 <= count <= limit <= others.size and @is_kept == required
-    invariant count == 0 or helps(parts, required, others, count - 1)
-    invariant not helps(parts, required, others, limit)
-
-    // The totals include those that help, which are only flagged at the end.
-    invariant covers_first(parts, required, others, count, @weight.value(), @weighted_score.value())
-    decreases limit - count
-
-    // The whole batch helps if its last and lowest is above the mean both before and after.
-    last = count + min(count / 2, (limit - count - 1) / 2)
-    lowest = others[last].score
-    proof judged_before(parts, others, self, count, last)
-    if not would_help(lowest, @weight, @weighted_score) {
-      limit = last
-      continue
-    }
-
-    batch = add_up_candidates(others, count, last + 1)
-    weight = @weight.add(batch.weight)
-    weighted_score = @weighted_score.add(batch.weighted_score)
-    proof judged_after(parts, others, self, count, last, batch)
-    if last == count or would_help(lowest, weight, weighted_score) {
-      @weight = weight
-      @weighted_score = weighted_score
-      count = last + 1
-    } else {
-      limit = last
-    }
-  }
-
-  proof search_ends(parts, others, self, count)
-  for rank in 0..count {
-    invariant @is_kept == with_first(required, others, rank)
-
-    @is_kept[others[rank].index] = true
-  }
+  index = positions.first() else return Totals.zero()
+  part = parts[index]
+  score = part.score else panic("a part that counts has a score")
+  proof rational.identities(part.weight.value())
+  proof rational.identities(part.weight.value().times(score.value()))
+  Totals { weight: part.weight, weighted_score: part.weight.mul(score) }
 }
 
 // The rest of this file says what `select` claims. `kept` has a flag for each part, and a function
@@ -312,7 +297,17 @@ spec fn ranks_below(part: Part, index: Int, other: Part, other_index: Int) -> Bo
   }
 }
 
-pub spec fn Selection.mean_value(self) -> Rational? {
+pub spec fn Selection.adds_up(self, parts: [Part]) -> Bool { @totals.are_of(parts, @is_kept) }
+
+pub spec fn Selection.mean_value(self) -> Rational? { @totals.mean_value() }
+
+spec fn Totals.are_of(self, parts: [Part], kept: [Bool]) -> Bool {
+  keeps_only_counted(parts, kept)
+    and @weight.value() == total_weight(parts, kept, parts.size)
+    and @weighted_score.value() == total_score(parts, kept, parts.size)
+}
+
+spec fn Totals.mean_value(self) -> Rational? {
   if @weight.value().is_positive() { @weighted_score.value().over(@weight.value()) } else { none }
 }
 

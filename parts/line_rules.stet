@@ -33,7 +33,7 @@ spec fn is_placed(child: Line?, parent: Line, rollup: Rollup, index: Int) -> Boo
   part = rollup.children.get(index)?.part else return false
   is_kept = rollup.selection.is_kept.get(index) else return false
   share = if is_kept {
-    part.weight.value().over(rollup.selection.weight.value())
+    part.weight.value().over(rollup.selection.totals.weight.value())
   } else {
     integer(0)
   }

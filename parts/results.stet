@@ -105,7 +105,7 @@ fn add_lines(node: Node, rollup: Rollup, place: Place, edit lines: Map<Text, Lin
 
     child = rollup.children[index]
     is_kept = rollup.selection.is_kept[index]
-    share = if is_kept { child.part.weight.div(rollup.selection.weight) } else { whole(0) }
+    share = if is_kept { child.part.weight.div(rollup.selection.totals.weight) } else { whole(0) }
     child_place = Place {
       depth: place.depth + 1,
       effective_weight: place.effective_weight.mul(share),

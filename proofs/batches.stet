@@ -23,40 +23,6 @@ proof fn others_are_listed(parts: [Part], kept: [Bool], ranked: [Candidate], oth
   claim kept.has(true) or others == ranked
 }
 
-spec fn weight_of_first(candidates: [Candidate], end: Int) -> Rational {
-  require 0 <= end <= candidates.size
-
-  if end == 0 { return integer(0) }
-  weight_of_first(candidates, end - 1).plus(candidates[end - 1].weight.value())
-}
-
-spec fn score_of_first(candidates: [Candidate], end: Int) -> Rational {
-  require 0 <= end <= candidates.size
-
-  if end == 0 { return integer(0) }
-  last = candidates[end - 1]
-  score_of_first(candidates, end - 1).plus(last.weight.value().times(last.score.value()))
-}
-
-spec fn Totals.are_of(self, candidates: [Candidate], start: Int, end: Int) -> Bool {
-  require 0 <= start <= end <= candidates.size
-
-  weight_of_first(candidates, end) == weight_of_first(candidates, start).plus(@weight.value())
-    and score_of_first(candidates, end)
-      == score_of_first(candidates, start).plus(@weighted_score.value())
-}
-
-proof fn totals_associate(weight: Rational, score: Rational, left: Totals, right: Totals) {
-  claim weight.plus(left.weight.value()).plus(right.weight.value())
-    == weight.plus(left.weight.value().plus(right.weight.value()))
-  claim score.plus(left.weighted_score.value()).plus(right.weighted_score.value())
-    == score.plus(left.weighted_score.value().plus(right.weighted_score.value()))
-
-  // Each total is an ordinary sum.
-  rational.plus_associates(weight, left.weight.value(), right.weight.value())
-  rational.plus_associates(score, left.weighted_score.value(), right.weighted_score.value())
-}
-
 // `kept`, and the first `count` of the others.
 spec fn with_first(kept: [Bool], others: [Candidate], count: Int) -> [Bool] {
   require 0 <= count <= others.size, every other in others { other.index < kept.size }
@@ -70,50 +36,44 @@ spec fn with_first(kept: [Bool], others: [Candidate], count: Int) -> [Bool] {
   with_first(kept, others, count - 1).with_item_at(others[count - 1].index, true)
 }
 
-proof fn first_add_up(parts: [Part], kept: [Bool], others: [Candidate], count: Int) {
-  spec more = with_first(kept, others, count)
-
-  require lists_others(parts, kept, others), 0 <= count <= others.size
-
-  claim keeps_only_counted(parts, more)
-  claim total_weight(parts, more, parts.size)
-    == total_weight(parts, kept, parts.size).plus(weight_of_first(others, count))
-  claim total_score(parts, more, parts.size)
-    == total_score(parts, kept, parts.size).plus(score_of_first(others, count))
-
-  weight = total_weight(parts, kept, parts.size)
-  score = total_score(parts, kept, parts.size)
-  if count == 0 {
-    rational.identities(weight)
-    rational.identities(score)
-  } else {
-    last = others[count - 1]
-    first_add_up(parts, kept, others, count - 1)
-    one_more_kept(parts, with_first(kept, others, count - 1), last.index, parts.size)
-    rational.plus_associates(weight, weight_of_first(others, count - 1), last.weight.value())
-    rational.plus_associates(
-      score,
-      score_of_first(others, count - 1),
-      last.weight.value().times(last.score.value()),
-    )
-  }
-}
-
-// The totals are those of `kept` and the first `count` of the others.
-spec fn covers_first(
+// Keeping the batch that follows the first `count` of the others adds its totals to theirs.
+proof fn batch_adds_up(
   parts: [Part],
   kept: [Bool],
   others: [Candidate],
   count: Int,
-  weight: Rational,
-  score: Rational,
-) -> Bool {
-  opaque
+  batch: [Size],
+) {
+  spec before = with_first(kept, others, count)
+  spec after = with_first(kept, others, count + batch.size)
 
-  require lists_others(parts, kept, others), 0 <= count <= others.size
+  require lists_others(parts, kept, others), 0 <= count, count + batch.size <= others.size
+  require every i, index in batch { index == others[count + i].index }
+  decreases batch.size
 
-  weight == total_weight(parts, kept, parts.size).plus(weight_of_first(others, count))
-    and score == total_score(parts, kept, parts.size).plus(score_of_first(others, count))
+  claim keeps_only_counted(parts, after) and are_counted_at(parts, batch)
+  claim total_weight(parts, after, parts.size)
+    == total_weight(parts, before, parts.size).plus(weight_at(parts, batch))
+  claim total_score(parts, after, parts.size)
+    == total_score(parts, before, parts.size).plus(score_at(parts, batch))
+
+  weight = total_weight(parts, before, parts.size)
+  score = total_score(parts, before, parts.size)
+  if batch.last() is some(index) {
+    last = parts[index]
+    earlier = batch[..batch.size - 1]
+    batch_adds_up(parts, kept, others, count, earlier)
+    one_more_kept(parts, with_first(kept, others, count + earlier.size), index, parts.size)
+    rational.plus_associates(weight, weight_at(parts, earlier), last.weight.value())
+    rational.plus_associates(
+      score,
+      score_at(parts, earlier),
+      last.weight.value().times(value_of(last.score)),
+    )
+  } else {
+    rational.identities(weight)
+    rational.identities(score)
+  }
 }
 
 // Whether a part with this score would help, once the first `count` of the others are kept.
@@ -139,8 +99,9 @@ spec fn helps(parts: [Part], kept: [Bool], others: [Candidate], rank: Int) -> Bo
   rank < others.size and helps_after(parts, kept, others, rank, others[rank].score.value())
 }
 
-spec fn is_helpful(level: Rational, weight: Rational, score: Rational) -> Bool {
-  not weight.is_positive() or not weight.times(level).at_most(score)
+spec fn Totals.are_helped_by(self, level: Rational) -> Bool {
+  not @weight.value().is_positive()
+    or not @weight.value().times(level).at_most(@weighted_score.value())
 }
 
 proof fn totals_show_help(
@@ -149,18 +110,19 @@ proof fn totals_show_help(
   others: [Candidate],
   count: Int,
   level: Rational,
-  weight: Rational,
-  score: Rational,
+  totals: Totals,
 ) {
+  spec more = with_first(kept, others, count)
+
   require lists_others(parts, kept, others), 0 <= count <= others.size
-  require covers_first(parts, kept, others, count, weight, score)
+  require totals.are_of(parts, more)
 
-  claim helps_after(parts, kept, others, count, level) == is_helpful(level, weight, score)
+  claim helps_after(parts, kept, others, count, level) == totals.are_helped_by(level)
 
-  more = with_first(kept, others, count)
-  first_add_up(parts, kept, others, count)
   weight_is_positive(parts, more, parts.size)
-  if more.has(true) { rational.over_keeps_order(score, weight, level) }
+  if more.has(true) {
+    rational.over_keeps_order(totals.weighted_score.value(), totals.weight.value(), level)
+  }
 }
 
 // A part that's at least at a level can't pull the mean below it. One that's exactly at that level
@@ -270,96 +232,36 @@ proof fn cut_takes_at_most_the_best(parts: [Part], kept: [Bool], others: [Candid
   }
 }
 
-proof fn search_starts(parts: [Part], others: [Candidate], start: Selection) {
-  spec weight = start.weight.value()
-  spec score = start.weighted_score.value()
-
-  require start.adds_up(parts), lists_others(parts, start.is_kept, others)
-
-  claim covers_first(parts, start.is_kept, others, 0, weight, score)
-
-  rational.identities(weight)
-  rational.identities(score)
-}
-
-// `so_far` has the totals with the first `count` of the others, but doesn't flag them yet.
+// What the totals before a batch say about its last candidate.
 proof fn judged_before(
   parts: [Part],
+  kept: [Bool],
   others: [Candidate],
-  so_far: Selection,
   count: Int,
   last: Int,
+  totals: Totals,
 ) {
-  spec kept = so_far.is_kept
-  spec weight = so_far.weight.value()
-  spec score = so_far.weighted_score.value()
   spec level = others[last].score.value()
 
   require lists_others(parts, kept, others), 0 <= count <= last < others.size
-  require covers_first(parts, kept, others, count, weight, score)
+  require totals.are_of(parts, with_first(kept, others, count))
 
-  claim if helps(parts, kept, others, last) { is_helpful(level, weight, score) }
-  claim if last == count and is_helpful(level, weight, score) { helps(parts, kept, others, last) }
+  claim if helps(parts, kept, others, last) { totals.are_helped_by(level) }
+  claim if last == count and totals.are_helped_by(level) { helps(parts, kept, others, last) }
 
-  totals_show_help(parts, kept, others, count, level, weight, score)
+  totals_show_help(parts, kept, others, count, level, totals)
   helps_sooner(parts, kept, others, count, last)
 }
 
-proof fn judged_after(
-  parts: [Part],
-  others: [Candidate],
-  so_far: Selection,
-  count: Int,
-  last: Int,
-  batch: Totals,
-) {
-  spec kept = so_far.is_kept
-  spec weight = so_far.weight.value().plus(batch.weight.value())
-  spec score = so_far.weighted_score.value().plus(batch.weighted_score.value())
+// What the totals after a batch say about its last candidate.
+proof fn judged_after(parts: [Part], kept: [Bool], others: [Candidate], last: Int, totals: Totals) {
   spec level = others[last].score.value()
 
-  require lists_others(parts, kept, others), 0 <= count <= last < others.size
-  require covers_first(
-    parts,
-    kept,
-    others,
-    count,
-    so_far.weight.value(),
-    so_far.weighted_score.value(),
-  )
-  require batch.are_of(others, count, last + 1)
+  require lists_others(parts, kept, others), 0 <= last < others.size
+  require totals.are_of(parts, with_first(kept, others, last + 1))
 
-  claim covers_first(parts, kept, others, last + 1, weight, score)
-  claim last == 0 or helps(parts, kept, others, last) == is_helpful(level, weight, score)
+  claim last == 0 or helps(parts, kept, others, last) == totals.are_helped_by(level)
 
-  rational.plus_associates(
-    total_weight(parts, kept, parts.size),
-    weight_of_first(others, count),
-    batch.weight.value(),
-  )
-  rational.plus_associates(
-    total_score(parts, kept, parts.size),
-    score_of_first(others, count),
-    batch.weighted_score.value(),
-  )
-  totals_show_help(parts, kept, others, last + 1, level, weight, score)
+  totals_show_help(parts, kept, others, last + 1, level, totals)
   if last > 0 { helps_stays_above(parts, kept, others, last) }
-}
-
-proof fn search_ends(parts: [Part], others: [Candidate], so_far: Selection, count: Int) {
-  spec kept = so_far.is_kept
-  spec weight = so_far.weight.value()
-  spec score = so_far.weighted_score.value()
-  spec more = with_first(kept, others, count)
-
-  require lists_others(parts, kept, others), is_cut(parts, kept, others, count)
-  require covers_first(parts, kept, others, count, weight, score)
-
-  claim weight == total_weight(parts, more, parts.size)
-    and score == total_score(parts, more, parts.size)
-  claim adds_helpful(parts, kept, more) and adds_at_most_the_best(parts, others, kept, more)
-
-  first_add_up(parts, kept, others, count)
-  cut_is_settled(parts, kept, others, count)
-  cut_takes_at_most_the_best(parts, kept, others, count)
 }

@@ -169,7 +169,8 @@ pub proof fn same_parts_give_same_drops(
   require parts_agree(a, b)
   require from_a.drops_just_the_lowest(a, drop_lowest), from_b.drops_just_the_lowest(b, drop_lowest)
 
-  claim from_a.is_kept == from_b.is_kept and from_a.weight.value() == from_b.weight.value()
+  claim from_a.is_kept == from_b.is_kept
+    and from_a.totals.weight.value() == from_b.totals.weight.value()
 
   prove every i in 0..a.size { from_a.is_kept[i] == from_b.is_kept[i] } by {
     stays_kept(drop_lowest, a, from_a, b, from_b, i)

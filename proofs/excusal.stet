@@ -186,7 +186,7 @@ proof fn drops_agree(excusal: Excusal, full: Node, a: Rollup, short: Node, b: Ro
     not excusal.outlook.may_excuse,
     full.kind is :category(_)
 
-  claim a.selection.weight.value() == b.selection.weight.value()
+  claim a.selection.totals.weight.value() == b.selection.totals.weight.value()
   claim every i, is_kept in b.selection.is_kept {
     a.selection.is_kept.get(skipping(gap, i)) == is_kept
   }

@@ -19,10 +19,7 @@ spec fn lists_parts(parts: [Part], candidates: [Candidate], end: Int) -> Bool {
 }
 
 spec fn Candidate.stands_for(self, parts: [Part]) -> Bool {
-  @index < parts.size
-    and parts[@index].is_counted()
-    and parts[@index].weight == @weight
-    and parts[@index].score == @score
+  @index < parts.size and parts[@index].is_counted() and parts[@index].score == @score
 }
 
 spec fn is_descending(ranked: [Candidate], end: Int) -> Bool {
@@ -33,12 +30,6 @@ spec fn is_descending(ranked: [Candidate], end: Int) -> Bool {
 
 spec fn is_ranking(parts: [Part], ranked: [Candidate]) -> Bool {
   lists_parts(parts, ranked, parts.size) and is_descending(ranked, ranked.size)
-}
-
-pub spec fn Selection.adds_up(self, parts: [Part]) -> Bool {
-  keeps_only_counted(parts, @is_kept)
-    and @weight.value() == total_weight(parts, @is_kept, parts.size)
-    and @weighted_score.value() == total_score(parts, @is_kept, parts.size)
 }
 
 // Only required parts are kept, and none of them ranks below one that's dropped.
@@ -464,7 +455,7 @@ proof fn selection_is_best(
     uses_every_drop(parts, drop_lowest, required)
   require adds_helpful(parts, required, kept)
 
-  claim if selection.weight.value().is_positive() {
+  claim if selection.totals.weight.value().is_positive() {
     is_best_choice(parts, drop_lowest, kept)
   } else {
     every part in parts { not part.is_counted() }

@@ -13,7 +13,7 @@ proof fn weight_is_handed_down(node: Node, run: Run, rollup: Rollup, lines: Map<
   rational.identities(own)
   if node.kind is :category(group) {
     size = group.children.size
-    total = rollup.selection.weight.value()
+    total = rollup.selection.totals.weight.value()
     drops_are_exact(node, run, rollup)
     children_share_weight(group.children, run, rollup, lines[node.name], lines, size)
     item_weights_join(lines, [node.name], names_among(group.children, size))
@@ -36,7 +36,7 @@ proof fn children_share_weight(
 ) {
   spec parts = parts_of(rollup)
   spec kept = rollup.selection.is_kept
-  spec unit = parent.effective_weight.value().over(rollup.selection.weight.value())
+  spec unit = parent.effective_weight.value().over(rollup.selection.totals.weight.value())
 
   require 0 <= end <= nodes.size, rollup.children.size == nodes.size, not run.outlook.may_excuse
   require rollup.selection.adds_up(parts), has_fair_weight(parent)
@@ -60,7 +60,7 @@ proof fn children_share_weight(
       rational.share_by_units(
         parent.effective_weight.value(),
         weight,
-        rollup.selection.weight.value(),
+        rollup.selection.totals.weight.value(),
       )
       rational.times_distributes(unit, earlier, weight)
     } else {
