@@ -370,10 +370,15 @@ spec fn is_dropped(parts: [Part], kept: [Bool], index: Int) -> Bool {
   parts[index].must_count() and not kept[index]
 }
 
-// The weights have to be equal, unless none of the parts is dropped, or all but one are.
+// Of `count` children, some are dropped and at least two are left. Only then do the drops need
+// equal weights, since the mean of the one best child is its score, whatever it weighs.
+pub spec fn drops_some_keeps_several(drop_lowest: Int, count: Int) -> Bool {
+  0 < drop_lowest < count - 1
+}
+
 pub spec fn can_drop(parts: [Part], drop_lowest: Int) -> Bool {
   drop_lowest >= 0
-    and (not 0 < drop_lowest < parts.size - 1
+    and (not drops_some_keeps_several(drop_lowest, parts.size)
       or every part in parts { part.weight.value() == parts[0].weight.value() })
 }
 

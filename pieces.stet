@@ -5,7 +5,7 @@ part proofs/pieces
 
 import big { Integer }
 import ./fraction { Fraction, whole }
-import ./mean { Lines, Part, Selection, Side }
+import ./mean { Lines, Part, Selection, Side, drops_some_keeps_several }
 import ./rational { Rational, integer, rise }
 
 // A straight line through `score` at `level`. Adding two long fractions is slow, so a trend is held
@@ -268,7 +268,7 @@ pub spec fn Piece.rises_to(self, score: Rational, level: Rational) -> Bool {
 pub spec fn can_be_averaged(children: [Child], drop_lowest: Int) -> Bool {
   drop_lowest >= 0 and every child in children {
     (child.piece is none or child.weight.value().is_positive())
-      and (not 0 < drop_lowest < children.size - 1
+      and (not drops_some_keeps_several(drop_lowest, children.size)
         or child.weight.value() == children[0].weight.value())
   }
 }

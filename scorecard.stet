@@ -12,7 +12,7 @@ part proofs/goals, proofs/levels, proofs/points, proofs/search, proofs/weights
 
 import big { Integer }
 import ./fraction { Amount, Fraction, whole }
-import ./mean { Part, Selection, Side }
+import ./mean { Part, Selection, Side, drops_some_keeps_several }
 import ./pieces { Actual, Child, Piece, Span, Trend }
 import ./rational { Rational, integer }
 

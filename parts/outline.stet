@@ -18,9 +18,9 @@ type Scale { out_of: Fraction, most_points: Fraction }
 
 type Category { children: List<Node>, drop_lowest: Int, cap: Fraction? }
   claim @drop_lowest >= 0 and integer(0).at_most(mean.value_of(@cap))
-  claim if 0 < @drop_lowest < @children.size - 1 {
-    every child in @children { child.weight.value() == @children[0].weight.value() }
-  }
+  // `category` refuses unequal weights with any drop, but that's about the weights that it's given.
+  // Counting by points multiplies those by the items' sizes, which may differ if only one is kept.
+  claim if drops_some_keeps_several(@drop_lowest, @children.size) { weigh_the_same(@children) }
 
 // Describes something that gets a mark. Its score is its points divided by `out_of`, and it can
 // earn up to `bonus` points beyond that. A weight is relative to those of the node's siblings.
@@ -87,6 +87,26 @@ pub fn category(
       and made.cap == cap
   }
 
+  check_category(name, children, weight, drop_lowest, cap, minimum, by_points)
+  if by_points {
+    weigh_by_points(edit children)
+    proof points_keep_weights_equal(given, children, drop_lowest)
+  }
+
+  Node { name, weight, minimum, kind: :category(Category { children, drop_lowest, cap }) }
+}
+
+// Makes all of `category`'s refusals. A caller is told only the first, so the order of these checks
+// is a rule, which NOTES.md gives. That's why the two about points aren't side by side.
+fn check_category(
+  name: Str,
+  children: [Node],
+  weight: Fraction,
+  drop_lowest: Int,
+  cap: Fraction?,
+  minimum: Fraction?,
+  by_points: Bool,
+) {
   if drop_lowest < 0 { fail Problem { name, reason: :negative_drop_count } }
   if cap is some(limit) and limit.sign() < 0 { fail Problem { name, reason: :negative_cap } }
 
@@ -95,41 +115,37 @@ pub fn category(
     fail Problem { name, reason: :unequal_weights }
   }
 
-  // By points, a larger item is a heavier one. That's harmless if only the best item is kept.
-  if by_points and 0 < drop_lowest < children.size - 1 and differ_in_size(children) {
+  if by_points and drops_among_mixed_sizes(children, drop_lowest) {
     fail Problem { name, reason: :unequal_out_of }
   }
 
   check_heading(name, weight, minimum, cap)
-  if by_points {
-    weigh_by_points(name, edit children)
-    prove every child in given {
-      integer(0).times(mean.value_of(child.out_of())) == integer(0)
-    } by {
-      rational.zero_is_absorbing(mean.value_of(child.out_of()))
-    }
+  if by_points and children.any(child => child.kind is :category(_)) {
+    fail Problem { name, reason: :category_among_points }
   }
-
-  Node { name, weight, minimum, kind: :category(Category { children, drop_lowest, cap }) }
 }
 
-// Whether the items that have some weight are out of different amounts.
-fn differ_in_size(children: [Node]) -> Bool {
+// By points, a larger item is a heavier one, so dropping among mixed sizes does the same harm as
+// among unequal weights. It does none if only the best item is kept, or the items have no weight.
+fn drops_among_mixed_sizes(children: [Node], drop_lowest: Int) -> Bool {
+  if drop_lowest == 0 or drop_lowest >= children.size - 1 { return false }
   sizes = children.filter_map(child => if child.weight.sign() > 0 { child.out_of() } else { none })
   sizes.any(size => size != sizes[0])
 }
 
-fn weigh_by_points(name: Str, edit children: List<Node>) {
-  spec given = old children
+// Multiplies each item's weight by its `out_of`. Nothing else is needed to count by points.
+fn weigh_by_points(edit items: List<Node>) {
+  proved require every each in items { each.kind is :item(_) }
 
-  claim succeeds == every child in given { child.kind is :item(_) }
-  claim if succeeds { are_by_points(given, children) }
+  claim are_by_points(old items, items)
 
-  for edit child in children {
-    out_of = child.out_of() else fail Problem { name, reason: :category_among_points }
-    proof rational.scaling_never_reverses(child.weight.value(), integer(0), out_of.value())
-    proof rational.identities(child.weight.value())
-    child.weight = child.weight.mul(out_of)
+  for edit each in items {
+    out_of = each.out_of() else never
+
+    // A Node's weight is never negative.
+    proof rational.scaling_never_reverses(each.weight.value(), integer(0), out_of.value())
+    proof rational.identities(each.weight.value())
+    each.weight = each.weight.mul(out_of)
   }
 }
 
@@ -152,9 +168,13 @@ fn check_heading(name: Str, weight: Fraction, minimum: Fraction?, cap: Fraction?
 // They're all items. If some are dropped and several kept, those with weight are of one size.
 spec fn can_count_by_points(children: [Node], drop_lowest: Int) -> Bool {
   (every child in children { child.kind is :item(_) })
-    and (not 0 < drop_lowest < children.size - 1 or every child in children {
+    and (not drops_some_keeps_several(drop_lowest, children.size) or every child in children {
       not child.weight.value().is_positive() or child.out_of() == children[0].out_of()
     })
+}
+
+spec fn weigh_the_same(children: [Node]) -> Bool {
+  every child in children { child.weight.value() == children[0].weight.value() }
 }
 
 // `made` is the items that were given, with each one's weight multiplied by its `out_of`.

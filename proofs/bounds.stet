@@ -259,7 +259,7 @@ proof fn any_choice_is_below(
   require has_no_options(actual), is_allowed(actual, drop_lowest, kept)
   require can_drop(lines.parts, drop_lowest), drop_lowest == 0 or lines.split_at(border)
   require drops_used(actual, kept, actual.size) == drops
-  require drop_lowest == 0 or drop_lowest < actual.size - 1
+  require drop_lowest == 0 or drops_some_keeps_several(drop_lowest, actual.size)
 
   claim mean_of(actual, kept).at_most(lines.mean())
 
@@ -339,7 +339,7 @@ pub proof fn lines_bound_the_mean(
   prove chosen.mean_value() is not none
   if side is :above {
     same_choice_is_above(lines, actual)
-  } else if drop_lowest > 0 and drop_lowest >= actual.size - 1 {
+  } else if drop_lowest > 0 and not drops_some_keeps_several(drop_lowest, actual.size) {
     one_part_is_left(lines.parts, drop_lowest, selection)
     one_line_bounds_all(lines, border, actual, chosen.is_kept)
   } else {

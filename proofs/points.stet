@@ -2,6 +2,19 @@
 
 part of scorecard
 
+// Where the drops need equal weights, the items still have them once they're weighed by points.
+proof fn points_keep_weights_equal(given: [Node], made: [Node], drop_lowest: Int) {
+  require can_count_by_points(given, drop_lowest), are_by_points(given, made)
+  require drop_lowest == 0 or weigh_the_same(given)
+
+  claim if drops_some_keeps_several(drop_lowest, made.size) { weigh_the_same(made) }
+
+  // The sizes may differ only if every weight is 0, and 0 times any size is 0.
+  prove every item in given { integer(0).times(mean.value_of(item.out_of())) == integer(0) } by {
+    rational.zero_is_absorbing(mean.value_of(item.out_of()))
+  }
+}
+
 proof fn points_are_totaled_inside(
   tally: Tally,
   node: Node,

@@ -214,6 +214,22 @@ test "any other reason to refuse comes before a category among the items" {
   expect refusal([labs] + mixed_sizes(), drops: 1, minimum: each(0, 101)) == "unequal_out_of"
 }
 
+test "of several reasons to refuse a category, the first in NOTES.md's order is given" {
+  // Each line mends the fault that the one before it was refused for.
+  uneven = [category("Labs", [])] + mixed_sizes(weight: 2)
+  even = [category("Labs", [])] + mixed_sizes()
+  expect refusal(uneven, weight: -1, drops: -1, cap: -1, minimum: -1) == "negative_drop_count"
+  expect refusal(uneven, weight: -1, drops: 1, cap: -1, minimum: -1) == "negative_cap"
+  expect refusal(uneven, weight: -1, drops: 1, cap: 80, minimum: -1) == "unequal_weights"
+  expect refusal(even, weight: -1, drops: 1, cap: 80, minimum: -1) == "unequal_out_of"
+  expect refusal(even, weight: -1, cap: 80, minimum: -1) == "negative_weight"
+  expect refusal(even, cap: 80, minimum: -1) == "negative_minimum"
+  expect refusal(even, cap: 80, minimum: 101) == "minimum_above_full_marks"
+  expect refusal(even, cap: 80, minimum: 90) == "minimum_above_cap"
+  expect refusal(even, cap: 80) == "category_among_points"
+  expect refusal(mixed_sizes(), cap: 80) == "accepted"
+}
+
 test "a refusal by points says why" {
   nested = Problem { name: "Term", reason: :category_among_points }
   expect "{nested}" == `"Term" counts by points, so it can't hold a category`
