@@ -65,7 +65,7 @@ pub fn select(parts: [Part], drop_lowest: Int) -> Selection {
   proved require can_drop(parts, drop_lowest)
 
   claim is_best_mean(parts, drop_lowest, result.is_kept, result.mean_value())
-  claim if has_no_options(parts) { result.drops_just_the_lowest(parts, drop_lowest) }
+  claim if has_no_options(parts) { result.follows_drop_rule(parts, drop_lowest) }
 
   var candidates = best_first(parts)
   spec ranked = candidates
@@ -77,7 +77,7 @@ pub fn select(parts: [Part], drop_lowest: Int) -> Selection {
   proof others_are_listed(parts, required, ranked, candidates)
   selection = keep_helpful(parts, is_kept, candidates)
   proof selection_is_best(parts, ranked, drop_lowest, required, selection)
-  proof lowest_are_dropped(parts, ranked, candidates, drop_lowest, required, selection)
+  proof select_meets_drop_rule(parts, ranked, candidates, drop_lowest, required, selection)
   selection
 }
 
@@ -264,9 +264,9 @@ spec fn is_best_choice(parts: [Part], drop_lowest: Int, kept: [Bool]) -> Bool {
   }
 }
 
-// Every drop is used, short of the last part, and each part that's dropped ranks below each one
-// that's kept. Only one choice of parts does that.
-pub spec fn Selection.drops_just_the_lowest(self, parts: [Part], drop_lowest: Int) -> Bool {
+// The drop rule: every drop is used, short of the last part, and each part that's dropped ranks
+// below each one that's kept. Only one choice of parts does that.
+pub spec fn Selection.follows_drop_rule(self, parts: [Part], drop_lowest: Int) -> Bool {
   opaque
 
   claim if result { @adds_up(parts) }

@@ -5,7 +5,7 @@ part proofs/pieces
 
 import big { Integer }
 import ./fraction { Fraction, whole }
-import ./mean { Lines, Part, Selection, Side, drops_some_keeps_several }
+import ./mean { Trends, Part, Selection, Side, drops_some_keeps_several }
 import ./rational { Rational, integer, rise }
 
 // A straight line through `score` at `level`. Adding two long fractions is slow, so a trend is held
@@ -287,7 +287,7 @@ pub spec fn Child.bounds(self, side: Side, level: Rational, part: Part) -> Bool 
 pub spec fn Actual.fits(self, children: [Child], drop_lowest: Int) -> Bool {
   @parts.size == children.size
     and (every i, child in children { child.bounds(@side, @level, @parts[i]) })
-    and @selection.drops_just_the_lowest(@parts, drop_lowest)
+    and @selection.follows_drop_rule(@parts, drop_lowest)
     and mean.is_best_mean(@parts, drop_lowest, @selection.is_kept, @selection.mean_value())
 }
 

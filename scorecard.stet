@@ -8,7 +8,7 @@ part parts/outline, parts/problem, parts/marks, parts/rollup, parts/results, par
 part parts/levels, parts/plan
 part parts/rules, parts/line_rules, parts/plan_rules, parts/point_rules, parts/guarantees
 part proofs/comparison, proofs/excusal, proofs/lines, proofs/minimums, proofs/names
-part proofs/goals, proofs/levels, proofs/points, proofs/search, proofs/weights
+part proofs/goals, proofs/levels, proofs/needed, proofs/points, proofs/weights
 
 import big { Integer }
 import ./fraction { Amount, Fraction, whole }

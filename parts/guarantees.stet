@@ -140,14 +140,14 @@ pub proof fn needed_points_are_safe(
   claim if outcome.score is some(score) { target.value().at_most(score.value()) }
 
   enough = now.points_needed(name, target, :zero) else never
-  trial = now.with_points(name, enough.numerator)
+  marked = now.with_points(name, enough.numerator)
   prove now.reaches_with(name, enough.numerator, target, :zero) returns _
-  prove has_same_outline(trial, later)
+  prove has_same_outline(marked, later)
 
-  zero_is_the_worst(trial, later)
-  prove trial.results(:zero).reaches(target)
+  zero_is_the_worst(marked, later)
+  prove marked.results(:zero).reaches(target)
   prove if outcome.missed_minimums.first() is some(first) {
-    trial.results(:zero).missed_minimums.has(first)
+    marked.results(:zero).missed_minimums.has(first)
   }
 }
 
@@ -337,11 +337,11 @@ pub proof fn excusal_keeps_the_points_needed(
   claim listed?.value() == unlisted?.value()
 
   if listed is some(needed) {
-    trials_agree(full, short, name, asked, needed.numerator, target, others)
+    points_reach_alike(full, short, name, asked, needed.numerator, target, others)
   }
 
   if unlisted is some(needed) {
-    trials_agree(full, short, name, asked, needed.numerator, target, others)
+    points_reach_alike(full, short, name, asked, needed.numerator, target, others)
   }
 }
 

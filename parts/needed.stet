@@ -33,7 +33,7 @@ pub fn Scorecard.points_needed(
 
   most = entry.scale.most_points.floor()
   proof whole_points_fit(entry.scale, most.value(), most.value())
-  proof trial_settles(self, name, most, most, target, others)
+  proof tried_points_settle_one_side(self, name, most, most, target, others)
   if not @reaches_with(name, most, target, others) { return none }
 
   // More points never hurt, so this can bisect.
@@ -52,8 +52,8 @@ pub fn Scorecard.points_needed(
     if @reaches_with(name, middle, target, others) { enough = middle } else { too_few = middle }
   }
 
-  proof trial_settles(self, name, too_few, most, target, others)
-  proof trial_settles(self, name, enough, most, target, others)
+  proof tried_points_settle_one_side(self, name, too_few, most, target, others)
+  proof tried_points_settle_one_side(self, name, enough, most, target, others)
   Fraction.from_integer(enough)
 }
 

@@ -74,7 +74,7 @@ spec fn records_drops_and_cap(group: Category, rollup: Rollup) -> Bool {
   parts = parts_of(rollup)
   rollup.is_capped == (rollup.part.score?.value() != rollup.selection.mean_value())
     and (not mean.has_no_options(parts)
-      or rollup.selection.drops_just_the_lowest(parts, group.drop_lowest))
+      or rollup.selection.follows_drop_rule(parts, group.drop_lowest))
 }
 
 spec fn parts_of(rollup: Rollup) -> [Part] { rollup.children.map(child => child.part) }

@@ -1,4 +1,7 @@
 // The steps of algebra that proofs about weighted means take.
+//
+// A `level` here is any number, which those proofs call a baseline. It keeps that name because a
+// program that imports the package can use these lemmas.
 
 part of rational
 

@@ -82,14 +82,14 @@ spec fn helps_after(
   kept: [Bool],
   others: [Candidate],
   count: Int,
-  level: Rational,
+  score: Rational,
 ) -> Bool {
   opaque
 
   require lists_others(parts, kept, others), 0 <= count <= others.size
 
   more = with_first(kept, others, count)
-  not more.has(true) or not level.at_most(mean_of(parts, more))
+  not more.has(true) or not score.at_most(mean_of(parts, more))
 }
 
 // Whether the candidate at `rank` would help, once those before it are kept.
@@ -99,9 +99,9 @@ spec fn helps(parts: [Part], kept: [Bool], others: [Candidate], rank: Int) -> Bo
   rank < others.size and helps_after(parts, kept, others, rank, others[rank].score.value())
 }
 
-spec fn Totals.are_helped_by(self, level: Rational) -> Bool {
+spec fn Totals.are_helped_by(self, score: Rational) -> Bool {
   not @weight.value().is_positive()
-    or not @weight.value().times(level).at_most(@weighted_score.value())
+    or not @weight.value().times(score).at_most(@weighted_score.value())
 }
 
 proof fn totals_show_help(
@@ -109,7 +109,7 @@ proof fn totals_show_help(
   kept: [Bool],
   others: [Candidate],
   count: Int,
-  level: Rational,
+  score: Rational,
   totals: Totals,
 ) {
   spec more = with_first(kept, others, count)
@@ -117,27 +117,27 @@ proof fn totals_show_help(
   require lists_others(parts, kept, others), 0 <= count <= others.size
   require totals.are_of(parts, more)
 
-  claim helps_after(parts, kept, others, count, level) == totals.are_helped_by(level)
+  claim helps_after(parts, kept, others, count, score) == totals.are_helped_by(score)
 
   weight_is_positive(parts, more, parts.size)
   if more.has(true) {
-    rational.over_keeps_order(totals.weighted_score.value(), totals.weight.value(), level)
+    rational.over_keeps_order(totals.weighted_score.value(), totals.weight.value(), score)
   }
 }
 
-// A part that's at least at a level can't pull the mean below it. One that's exactly at that level
-// can't lift the mean to it either.
-proof fn mean_keeps_its_side(parts: [Part], kept: [Bool], index: Int, level: Rational) {
+// A part that's at least at a baseline can't pull the mean below it. One that's exactly at the
+// baseline can't lift the mean to it either.
+proof fn mean_keeps_its_side(parts: [Part], kept: [Bool], index: Int, baseline: Rational) {
   spec more = kept.with_item_at(index, true)
   spec own = value_of(parts[index].score)
 
   require keeps_only_counted(parts, kept), kept.has(true), 0 <= index < parts.size
-  require parts[index].is_counted(), not kept[index], level.at_most(own)
+  require parts[index].is_counted(), not kept[index], baseline.at_most(own)
 
   claim more.has(true)
-  claim if level.at_most(mean_of(parts, kept)) { level.at_most(mean_of(parts, more)) }
-  claim if level == own and level.at_most(mean_of(parts, more)) {
-    level.at_most(mean_of(parts, kept))
+  claim if baseline.at_most(mean_of(parts, kept)) { baseline.at_most(mean_of(parts, more)) }
+  claim if baseline == own and baseline.at_most(mean_of(parts, more)) {
+    baseline.at_most(mean_of(parts, kept))
   }
 
   weight = total_weight(parts, kept, parts.size)
@@ -145,16 +145,16 @@ proof fn mean_keeps_its_side(parts: [Part], kept: [Bool], index: Int, level: Rat
   own_weight = parts[index].weight.value()
   one_more_kept(parts, kept, index, parts.size)
   weight_is_positive(parts, more, parts.size)
-  rational.over_keeps_order(score, weight, level)
-  rational.over_keeps_order(score.plus(own_weight.times(own)), weight.plus(own_weight), level)
-  rational.weights_add(weight, own_weight, level)
-  rational.times_keeps_order(own_weight, level, own)
-  rational.plus_keeps_order(weight.times(level), score, own_weight.times(level))
-  if weight.times(level).at_most(score) {
+  rational.over_keeps_order(score, weight, baseline)
+  rational.over_keeps_order(score.plus(own_weight.times(own)), weight.plus(own_weight), baseline)
+  rational.weights_add(weight, own_weight, baseline)
+  rational.times_keeps_order(own_weight, baseline, own)
+  rational.plus_keeps_order(weight.times(baseline), score, own_weight.times(baseline))
+  if weight.times(baseline).at_most(score) {
     rational.sums_keep_order(
-      weight.times(level),
+      weight.times(baseline),
       score,
-      own_weight.times(level),
+      own_weight.times(baseline),
       own_weight.times(own),
     )
   }
@@ -162,32 +162,32 @@ proof fn mean_keeps_its_side(parts: [Part], kept: [Bool], index: Int, level: Rat
 
 // A candidate that helps would have helped sooner.
 proof fn helps_sooner(parts: [Part], kept: [Bool], others: [Candidate], count: Int, rank: Int) {
-  spec level = others[rank].score.value()
+  spec score = others[rank].score.value()
 
   require lists_others(parts, kept, others), 0 <= count <= rank < others.size
   decreases rank - count
 
-  claim if helps(parts, kept, others, rank) { helps_after(parts, kept, others, count, level) }
+  claim if helps(parts, kept, others, rank) { helps_after(parts, kept, others, count, score) }
 
   if count < rank {
     fewer = with_first(kept, others, count)
     helps_sooner(parts, kept, others, count + 1, rank)
     if fewer.has(true) {
-      mean_keeps_its_side(parts, fewer, others[count].index, level)
+      mean_keeps_its_side(parts, fewer, others[count].index, score)
     }
   }
 }
 
 // Unless it's the first to be kept, a candidate helps exactly when it's still above the mean after.
 proof fn helps_stays_above(parts: [Part], kept: [Bool], others: [Candidate], rank: Int) {
-  spec level = others[rank].score.value()
+  spec score = others[rank].score.value()
 
   require lists_others(parts, kept, others), 0 < rank < others.size
 
-  claim helps(parts, kept, others, rank) == helps_after(parts, kept, others, rank + 1, level)
+  claim helps(parts, kept, others, rank) == helps_after(parts, kept, others, rank + 1, score)
 
   fewer = with_first(kept, others, rank)
-  mean_keeps_its_side(parts, fewer, others[rank].index, level)
+  mean_keeps_its_side(parts, fewer, others[rank].index, score)
 }
 
 // Just the first `count` of the others help.
@@ -223,11 +223,11 @@ proof fn cut_takes_at_most_the_best(parts: [Part], kept: [Bool], others: [Candid
   claim adds_at_most_the_best(parts, others, kept, with_first(kept, others, count))
 
   if count > 0 {
-    level = others[count - 1].score.value()
+    score = others[count - 1].score.value()
     helps_sooner(parts, kept, others, 0, count - 1)
     if count > 1 and not kept.has(true) {
       helps_sooner(parts, kept, others, 1, count - 1)
-      mean_is_at_least(parts, with_first(kept, others, 1), level)
+      mean_is_at_least(parts, with_first(kept, others, 1), score)
     }
   }
 }
@@ -241,27 +241,27 @@ proof fn judged_before(
   last: Int,
   totals: Totals,
 ) {
-  spec level = others[last].score.value()
+  spec score = others[last].score.value()
 
   require lists_others(parts, kept, others), 0 <= count <= last < others.size
   require totals.are_of(parts, with_first(kept, others, count))
 
-  claim if helps(parts, kept, others, last) { totals.are_helped_by(level) }
-  claim if last == count and totals.are_helped_by(level) { helps(parts, kept, others, last) }
+  claim if helps(parts, kept, others, last) { totals.are_helped_by(score) }
+  claim if last == count and totals.are_helped_by(score) { helps(parts, kept, others, last) }
 
-  totals_show_help(parts, kept, others, count, level, totals)
+  totals_show_help(parts, kept, others, count, score, totals)
   helps_sooner(parts, kept, others, count, last)
 }
 
 // What the totals after a batch say about its last candidate.
 proof fn judged_after(parts: [Part], kept: [Bool], others: [Candidate], last: Int, totals: Totals) {
-  spec level = others[last].score.value()
+  spec score = others[last].score.value()
 
   require lists_others(parts, kept, others), 0 <= last < others.size
   require totals.are_of(parts, with_first(kept, others, last + 1))
 
-  claim last == 0 or helps(parts, kept, others, last) == totals.are_helped_by(level)
+  claim last == 0 or helps(parts, kept, others, last) == totals.are_helped_by(score)
 
-  totals_show_help(parts, kept, others, last + 1, level, totals)
+  totals_show_help(parts, kept, others, last + 1, score, totals)
   if last > 0 { helps_stays_above(parts, kept, others, last) }
 }

@@ -36,7 +36,7 @@ spec fn adds_at_most_the_best(
   kept == required or not best.score.value().at_most(mean_of(parts, required))
 }
 
-proof fn lowest_are_dropped(
+proof fn select_meets_drop_rule(
   parts: [Part],
   ranked: [Candidate],
   others: [Candidate],
@@ -52,7 +52,7 @@ proof fn lowest_are_dropped(
   require lists_others(parts, required, others), required.has(true) or others == ranked
   require selection.adds_up(parts), adds_at_most_the_best(parts, others, required, kept)
 
-  claim if has_no_options(parts) { selection.drops_just_the_lowest(parts, drop_lowest) } by {
+  claim if has_no_options(parts) { selection.follows_drop_rule(parts, drop_lowest) } by {
     if required.has(true) {
       required_are_enough(parts, ranked, others, drop_lowest, required, kept)
     } else {
@@ -94,7 +94,7 @@ proof fn required_are_enough(
 
   // Each part that's kept is at least as good as the best of the others, and so is their mean.
   if others.first() is some(best) {
-    prove drops_the_lowest(parts, required)
+    prove is_split_by_score(parts, required)
     prove is_dropped(parts, required, best.index)
     mean_is_at_least(parts, required, best.score.value())
   }
@@ -147,7 +147,7 @@ proof fn drops_leave_the_kept(parts: [Part], kept: [Bool], end: Int) {
 proof fn one_part_is_left(parts: [Part], drop_lowest: Int, selection: Selection) {
   spec kept = selection.is_kept
 
-  require selection.drops_just_the_lowest(parts, drop_lowest), kept.has(true)
+  require selection.follows_drop_rule(parts, drop_lowest), kept.has(true)
   require drop_lowest >= parts.size - 1
 
   claim kept.count_of(true) == 1
@@ -167,7 +167,7 @@ pub proof fn same_parts_give_same_drops(
   from_b: Selection,
 ) {
   require parts_agree(a, b)
-  require from_a.drops_just_the_lowest(a, drop_lowest), from_b.drops_just_the_lowest(b, drop_lowest)
+  require from_a.follows_drop_rule(a, drop_lowest), from_b.follows_drop_rule(b, drop_lowest)
 
   claim from_a.is_kept == from_b.is_kept
     and from_a.totals.weight.value() == from_b.totals.weight.value()
@@ -189,7 +189,7 @@ proof fn stays_kept(
   index: Int,
 ) {
   require parts_agree(a, b), 0 <= index < a.size
-  require from_a.drops_just_the_lowest(a, drop_lowest), from_b.drops_just_the_lowest(b, drop_lowest)
+  require from_a.follows_drop_rule(a, drop_lowest), from_b.follows_drop_rule(b, drop_lowest)
 
   claim if from_a.is_kept[index] { from_b.is_kept[index] }
 
@@ -204,12 +204,12 @@ proof fn stays_kept(
 // Taking out a part that doesn't count changes no drop.
 pub proof fn drops_ignore_part(parts: [Part], drop_lowest: Int, selection: Selection, index: Int) {
   require 0 <= index < parts.size, not parts[index].is_counted()
-  require selection.drops_just_the_lowest(parts, drop_lowest)
+  require selection.follows_drop_rule(parts, drop_lowest)
 
-  claim selection.without(index).drops_just_the_lowest(parts.without(index), drop_lowest)
+  claim selection.without(index).follows_drop_rule(parts.without(index), drop_lowest)
 
-  unfold selection.drops_just_the_lowest(parts, drop_lowest)
-  unfold selection.without(index).drops_just_the_lowest(parts.without(index), drop_lowest)
+  unfold selection.follows_drop_rule(parts, drop_lowest)
+  unfold selection.without(index).follows_drop_rule(parts.without(index), drop_lowest)
   totals_ignore_part(parts, selection.is_kept, index, parts.size)
 }
 

@@ -193,8 +193,8 @@ proof fn drops_agree(excusal: Excusal, full: Node, a: Rollup, short: Node, b: Ro
 
   :category(group) = full.kind else never
   children_pair_up(excusal, full, a, short, b)
-  drops_are_exact(full, Run { entries: excusal.full, outlook: excusal.outlook }, a)
-  drops_are_exact(short, Run { entries: excusal.short, outlook: excusal.outlook }, b)
+  rollup_has_no_options(full, Run { entries: excusal.full, outlook: excusal.outlook }, a)
+  rollup_has_no_options(short, Run { entries: excusal.short, outlook: excusal.outlook }, b)
   prove every i, child in b.children {
     a.children[skipping(gap, i)].part.agrees_with(child.part)
   } by {
@@ -228,7 +228,7 @@ proof fn drops_agree(excusal: Excusal, full: Node, a: Rollup, short: Node, b: Ro
   }
 }
 
-proof fn trials_agree(
+proof fn points_reach_alike(
   full: Scorecard,
   short: Scorecard,
   name: Text,

@@ -297,7 +297,7 @@ proof fn category_is_traced(
     rollup = trial.rollup
     prove uncapped.span.has(trial.level)
     children_bound_trial(node, entries, inner, children, trial)
-    drops_are_exact(
+    rollup_has_no_options(
       node,
       Run { entries: trial.marks, outlook: Outlook { pending: :left_out } },
       rollup,

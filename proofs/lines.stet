@@ -1,4 +1,4 @@
-// Adding lines leaves those that were right as they are.
+// Adding lines to the results leaves those that were right as they are.
 
 part of scorecard
 

@@ -20,22 +20,22 @@ pub proof fn better_parts_give_better_mean(
   high_kept: [Bool],
   high_mean: Rational?,
 ) {
-  spec level = high_mean else integer(0)
+  spec baseline = high_mean else integer(0)
 
   require low.size == high.size, every i in 0..low.size { low[i].is_at_most(high[i]) }
   require is_best_mean(low, drop_lowest, low_kept, low_mean)
   require is_best_mean(high, drop_lowest, high_kept, high_mean)
 
-  claim integer(0).at_most(level) and (low_mean else integer(0)).at_most(level)
+  claim integer(0).at_most(baseline) and (low_mean else integer(0)).at_most(baseline)
 
   if high_mean is not none { mean_is_at_least(high, high_kept, integer(0)) }
   if low_mean is not none {
     // The choice that was made from `low` can be made from `high` too.
     same = Choice { kept: range_list(0, low.size).map(i => low_kept[i] and high[i].is_counted()) }
     fewer_drops(high, same.kept, low, low_kept, low.size)
-    surpluses_compare(low, low_kept, high, same.kept, level, low.size)
-    mean_by_surplus(high, same.kept, level)
-    mean_by_surplus(low, low_kept, level)
+    surpluses_compare(low, low_kept, high, same.kept, baseline, low.size)
+    mean_by_surplus(high, same.kept, baseline)
+    mean_by_surplus(low, low_kept, baseline)
     prove if same.kept.has(true) { is_allowed(high, drop_lowest, same.kept) }
   }
 }
@@ -45,99 +45,100 @@ proof fn surpluses_compare(
   low_kept: [Bool],
   high: [Part],
   high_kept: [Bool],
-  level: Rational,
+  baseline: Rational,
   end: Int,
 ) {
   require 0 <= end <= low.size, high.size == low.size, high_kept.size == low.size
-  require keeps_only_counted(low, low_kept), integer(0).at_most(level)
+  require keeps_only_counted(low, low_kept), integer(0).at_most(baseline)
   require every i in 0..low.size {
     low[i].is_at_most(high[i]) and high_kept[i] == (low_kept[i] and high[i].is_counted())
   }
 
-  claim total_surplus(low, low_kept, level, end).at_most(total_surplus(high, high_kept, level, end))
+  claim total_surplus(low, low_kept, baseline, end)
+    .at_most(total_surplus(high, high_kept, baseline, end))
 
   if end > 0 {
     last = end - 1
-    surpluses_compare(low, low_kept, high, high_kept, level, last)
-    surplus_grows(low[last], high[last], level)
+    surpluses_compare(low, low_kept, high, high_kept, baseline, last)
+    surplus_grows(low[last], high[last], baseline)
     rational.sums_keep_order(
-      total_surplus(low, low_kept, level, last),
-      total_surplus(high, high_kept, level, last),
-      if_kept(low_kept[last], surplus(low[last], level)),
-      if_kept(high_kept[last], surplus(high[last], level)),
+      total_surplus(low, low_kept, baseline, last),
+      total_surplus(high, high_kept, baseline, last),
+      if_kept(low_kept[last], surplus(low[last], baseline)),
+      if_kept(high_kept[last], surplus(high[last], baseline)),
     )
   }
 }
 
-proof fn mean_is_at_least(parts: [Part], kept: [Bool], level: Rational) {
+proof fn mean_is_at_least(parts: [Part], kept: [Bool], baseline: Rational) {
   require keeps_only_counted(parts, kept)
 
   claim if kept.has(true) and every i, part in parts {
-    if kept[i] { level.at_most(value_of(part.score)) }
+    if kept[i] { baseline.at_most(value_of(part.score)) }
   } {
-    level.at_most(mean_of(parts, kept))
+    baseline.at_most(mean_of(parts, kept))
   } by {
     weight_is_positive(parts, kept, parts.size)
-    score_is_at_least(parts, kept, level, parts.size)
+    score_is_at_least(parts, kept, baseline, parts.size)
     rational.over_keeps_order(
       total_score(parts, kept, parts.size),
       total_weight(parts, kept, parts.size),
-      level,
+      baseline,
     )
   }
 }
 
-proof fn score_is_at_least(parts: [Part], kept: [Bool], level: Rational, end: Int) {
+proof fn score_is_at_least(parts: [Part], kept: [Bool], baseline: Rational, end: Int) {
   require 0 <= end <= parts.size, keeps_only_counted(parts, kept)
   require every i, part in parts {
-    if kept[i] { level.at_most(value_of(part.score)) }
+    if kept[i] { baseline.at_most(value_of(part.score)) }
   }
 
-  claim total_weight(parts, kept, end).times(level).at_most(total_score(parts, kept, end))
+  claim total_weight(parts, kept, end).times(baseline).at_most(total_score(parts, kept, end))
 
-  if end > 0 { score_is_at_least(parts, kept, level, end - 1) }
+  if end > 0 { score_is_at_least(parts, kept, baseline, end - 1) }
   if end > 0 and kept[end - 1] {
     earlier = total_weight(parts, kept, end - 1)
     weight = parts[end - 1].weight.value()
     score = value_of(parts[end - 1].score)
-    rational.times_keeps_order(weight, level, score)
-    rational.weights_add(earlier, weight, level)
+    rational.times_keeps_order(weight, baseline, score)
+    rational.weights_add(earlier, weight, baseline)
     rational.sums_keep_order(
-      earlier.times(level),
+      earlier.times(baseline),
       total_score(parts, kept, end - 1),
-      weight.times(level),
+      weight.times(baseline),
       weight.times(score),
     )
   }
 }
 
-proof fn mean_is_at_most(parts: [Part], kept: [Bool], level: Rational) {
+proof fn mean_is_at_most(parts: [Part], kept: [Bool], baseline: Rational) {
   require keeps_only_counted(parts, kept), kept.has(true)
   require every i, part in parts {
-    if kept[i] { value_of(part.score).at_most(level) }
+    if kept[i] { value_of(part.score).at_most(baseline) }
   }
 
-  claim mean_of(parts, kept).at_most(level)
+  claim mean_of(parts, kept).at_most(baseline)
 
-  no_surplus_above(parts, kept, level, parts.size)
-  mean_by_surplus(parts, kept, level)
+  no_surplus_above(parts, kept, baseline, parts.size)
+  mean_by_surplus(parts, kept, baseline)
 }
 
-proof fn no_surplus_above(parts: [Part], kept: [Bool], level: Rational, end: Int) {
+proof fn no_surplus_above(parts: [Part], kept: [Bool], baseline: Rational, end: Int) {
   require 0 <= end <= parts.size, keeps_only_counted(parts, kept)
   require every i, part in parts {
-    if kept[i] { value_of(part.score).at_most(level) }
+    if kept[i] { value_of(part.score).at_most(baseline) }
   }
 
-  claim total_surplus(parts, kept, level, end).at_most(integer(0))
+  claim total_surplus(parts, kept, baseline, end).at_most(integer(0))
 
   if end > 0 {
-    no_surplus_above(parts, kept, level, end - 1)
+    no_surplus_above(parts, kept, baseline, end - 1)
     rational.identities(integer(0))
     rational.sums_keep_order(
-      total_surplus(parts, kept, level, end - 1),
+      total_surplus(parts, kept, baseline, end - 1),
       integer(0),
-      if_kept(kept[end - 1], surplus(parts[end - 1], level)),
+      if_kept(kept[end - 1], surplus(parts[end - 1], baseline)),
       integer(0),
     )
   }

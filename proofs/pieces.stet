@@ -120,14 +120,14 @@ proof fn lowest_kept_is_the_border(
 
   require can_be_averaged(children, drop_lowest)
   require are_parts_at(children, level.value(), parts, slopes)
-  require selection.drops_just_the_lowest(parts, drop_lowest)
+  require selection.follows_drop_rule(parts, drop_lowest)
   require is_lowest_kept(parts, kept, lowest, parts.size)
 
   claim if children[lowest].piece is some(border) {
     is_split_at(children, kept, border.trend, level.value(), children.size)
   }
 
-  mean.dropped_are_lowest(parts, drop_lowest, selection)
+  mean.drop_rule_orders_scores(parts, drop_lowest, selection)
 }
 
 proof fn kept_trends_give_mean(
@@ -143,7 +143,7 @@ proof fn kept_trends_give_mean(
   spec kept = selection.is_kept
 
   require can_be_averaged(children, drop_lowest), are_parts_at(children, start, parts, slopes)
-  require selection.drops_just_the_lowest(parts, drop_lowest), kept.has(true)
+  require selection.follows_drop_rule(parts, drop_lowest), kept.has(true)
   require piece.trend.score.value() == mean.mean_of(parts, kept)
   require piece.trend.slope.value() == mean.mean_of(slopes, kept)
   require drop_lowest == 0 or piece.span.stays_split(children, kept, border, children.size)
@@ -156,9 +156,9 @@ proof fn kept_trends_give_mean(
         and actual.side.holds(score, piece.trend.value_at(actual.level))
     }
   } by {
-    lines = Lines { parts, slopes, kept, run: actual.level.minus(start) }
+    trends = Trends { parts, slopes, kept, run: actual.level.minus(start) }
     prove every i, child in children {
-      if child.piece is some(own) { lines.bound(i) == own.trend.value_at(actual.level) }
+      if child.piece is some(own) { trends.bound(i) == own.trend.value_at(actual.level) }
     } by {
       trend = child.piece?.trend else never
       trend_moves(trend, start, actual.level)
@@ -166,8 +166,8 @@ proof fn kept_trends_give_mean(
 
     mean.options_are_ruled_out(actual.parts, drop_lowest, actual.selection)
     prove drop_lowest == 0 or is_split_at(children, kept, border, actual.level, children.size)
-    mean.lines_bound_the_mean(
-      lines,
+    mean.trends_bound_the_mean(
+      trends,
       selection,
       drop_lowest,
       border.value_at(actual.level),
@@ -175,6 +175,6 @@ proof fn kept_trends_give_mean(
       actual.parts,
       actual.selection,
     )
-    prove lines.mean() == piece.trend.value_at(actual.level)
+    prove trends.mean() == piece.trend.value_at(actual.level)
   }
 }

@@ -56,7 +56,7 @@ proof fn category_totals_points(tally: Tally, node: Node, rollup: Rollup, items:
   :category(group) = node.kind else never
   kept = rollup.selection.is_kept
   run = Run { entries: tally.entries, outlook: Outlook { pending: tally.pending } }
-  drops_are_exact(node, run, rollup)
+  rollup_has_no_options(node, run, rollup)
   prove rollup.selection.adds_up(parts_of(rollup))
   prove every i, item in items { tally.counts_as(item, parts_of(rollup)[i], kept[i]) } by {
     prove tally.describes(group.children[i], rollup.children[i])

@@ -1,8 +1,8 @@
 // Why `select` finds the best mean.
 //
-// A part's surplus over a level is its weight times its distance above that level. A mean is at
-// most a level exactly when its parts' surpluses add up to at most 0. Unlike means, those totals
-// can be compared one part at a time.
+// Take any score as a baseline. A part's surplus is its weight times its distance above that, and a
+// mean is at most the baseline exactly when its parts' surpluses add up to at most 0. Unlike means,
+// those totals can be compared one part at a time.
 
 part of mean
 
@@ -135,86 +135,86 @@ pub proof fn weight_is_positive(parts: [Part], kept: [Bool], end: Int) {
   }
 }
 
-spec fn surplus(part: Part, level: Rational) -> Rational {
+spec fn surplus(part: Part, baseline: Rational) -> Rational {
   opaque
-  part.weight.value().times(value_of(part.score).minus(level))
+  part.weight.value().times(value_of(part.score).minus(baseline))
 }
 
 spec fn if_kept(is_kept: Bool, amount: Rational) -> Rational {
   if is_kept { amount } else { integer(0) }
 }
 
-spec fn total_surplus(parts: [Part], kept: [Bool], level: Rational, end: Int) -> Rational {
+spec fn total_surplus(parts: [Part], kept: [Bool], baseline: Rational, end: Int) -> Rational {
   require 0 <= end <= parts.size, kept.size == parts.size
 
   if end == 0 { return integer(0) }
-  total_surplus(parts, kept, level, end - 1)
-    .plus(if_kept(kept[end - 1], surplus(parts[end - 1], level)))
+  total_surplus(parts, kept, baseline, end - 1)
+    .plus(if_kept(kept[end - 1], surplus(parts[end - 1], baseline)))
 }
 
-proof fn surplus_sign(part: Part, level: Rational) {
-  about surplus(part, level)
+proof fn surplus_sign(part: Part, baseline: Rational) {
+  about surplus(part, baseline)
 
   claim if part.weight.value().is_positive() {
-    surplus(part, level).at_most(integer(0)) == value_of(part.score).at_most(level)
-      and integer(0).at_most(surplus(part, level)) == level.at_most(value_of(part.score))
+    surplus(part, baseline).at_most(integer(0)) == value_of(part.score).at_most(baseline)
+      and integer(0).at_most(surplus(part, baseline)) == baseline.at_most(value_of(part.score))
   }
 
   if part.weight.value().is_positive() {
-    rational.distance_keeps_order(part.weight.value(), value_of(part.score), level, level)
-    rational.identities(level)
+    rational.distance_keeps_order(part.weight.value(), value_of(part.score), baseline, baseline)
+    rational.identities(baseline)
     rational.identities(part.weight.value())
   }
 }
 
-proof fn surplus_grows(a: Part, b: Part, level: Rational) {
+proof fn surplus_grows(a: Part, b: Part, baseline: Rational) {
   claim if a.weight.value() == b.weight.value()
       and a.weight.value().is_positive()
       and value_of(a.score).at_most(value_of(b.score)) {
-    surplus(a, level).at_most(surplus(b, level))
+    surplus(a, baseline).at_most(surplus(b, baseline))
   } by {
-    rational.distance_keeps_order(a.weight.value(), value_of(a.score), value_of(b.score), level)
+    rational.distance_keeps_order(a.weight.value(), value_of(a.score), value_of(b.score), baseline)
   }
 }
 
-proof fn surplus_adds_up(parts: [Part], kept: [Bool], level: Rational, end: Int) {
+proof fn surplus_adds_up(parts: [Part], kept: [Bool], baseline: Rational, end: Int) {
   require 0 <= end <= parts.size, kept.size == parts.size
 
-  claim total_score(parts, kept, end)
-    == total_surplus(parts, kept, level, end).plus(total_weight(parts, kept, end).times(level))
+  claim total_score(parts, kept, end) == total_surplus(parts, kept, baseline, end)
+    .plus(total_weight(parts, kept, end).times(baseline))
 
   if end > 0 {
     last = parts[end - 1]
-    earlier = total_surplus(parts, kept, level, end - 1)
-    surplus_adds_up(parts, kept, level, end - 1)
+    earlier = total_surplus(parts, kept, baseline, end - 1)
+    surplus_adds_up(parts, kept, baseline, end - 1)
     rational.identities(earlier)
     rational.term_splits_at_level(
       earlier,
       total_weight(parts, kept, end - 1),
       last.weight.value(),
       value_of(last.score),
-      level,
+      baseline,
     )
   }
 }
 
-proof fn mean_by_surplus(parts: [Part], kept: [Bool], level: Rational) {
-  spec total = total_surplus(parts, kept, level, parts.size)
+proof fn mean_by_surplus(parts: [Part], kept: [Bool], baseline: Rational) {
+  spec total = total_surplus(parts, kept, baseline, parts.size)
 
   require keeps_only_counted(parts, kept)
 
-  claim total.at_most(integer(0)) == (not kept.has(true) or mean_of(parts, kept).at_most(level))
+  claim total.at_most(integer(0)) == (not kept.has(true) or mean_of(parts, kept).at_most(baseline))
 
   weight = total_weight(parts, kept, parts.size)
-  surplus_adds_up(parts, kept, level, parts.size)
+  surplus_adds_up(parts, kept, baseline, parts.size)
   if kept.has(true) {
     weight_is_positive(parts, kept, parts.size)
-    rational.over_keeps_order(total_score(parts, kept, parts.size), weight, level)
-    rational.plus_keeps_order(total, integer(0), weight.times(level))
-    rational.identities(weight.times(level))
+    rational.over_keeps_order(total_score(parts, kept, parts.size), weight, baseline)
+    rational.plus_keeps_order(total, integer(0), weight.times(baseline))
+    rational.identities(weight.times(baseline))
   } else {
     nothing_kept(parts, kept, parts.size)
-    rational.identities(level)
+    rational.identities(baseline)
     rational.identities(total)
   }
 }
@@ -249,7 +249,7 @@ proof fn mean_moves_toward(parts: [Part], kept: [Bool], index: Int) {
 spec fn priced(
   parts: [Part],
   kept: [Bool],
-  level: Rational,
+  baseline: Rational,
   price: Rational,
   index: Int,
 ) -> Rational {
@@ -258,29 +258,30 @@ spec fn priced(
   if is_dropped(parts, kept, index) {
     price
   } else {
-    if_kept(kept[index], surplus(parts[index], level))
+    if_kept(kept[index], surplus(parts[index], baseline))
   }
 }
 
 spec fn total_priced(
   parts: [Part],
   kept: [Bool],
-  level: Rational,
+  baseline: Rational,
   price: Rational,
   end: Int,
 ) -> Rational {
   require 0 <= end <= parts.size, kept.size == parts.size
 
-  total_surplus(parts, kept, level, end).plus(price.times(integer(drops_used(parts, kept, end))))
+  total_surplus(parts, kept, baseline, end).plus(price.times(integer(drops_used(parts, kept, end))))
 }
 
-proof fn priced_step(parts: [Part], kept: [Bool], level: Rational, price: Rational, index: Int) {
+proof fn priced_step(parts: [Part], kept: [Bool], baseline: Rational, price: Rational, index: Int) {
   require 0 <= index < parts.size, kept.size == parts.size
 
-  claim total_priced(parts, kept, level, price, index + 1)
-    == total_priced(parts, kept, level, price, index).plus(priced(parts, kept, level, price, index))
+  claim total_priced(parts, kept, baseline, price, index + 1)
+    == total_priced(parts, kept, baseline, price, index)
+      .plus(priced(parts, kept, baseline, price, index))
 
-  earlier = total_surplus(parts, kept, level, index)
+  earlier = total_surplus(parts, kept, baseline, index)
   drops = drops_used(parts, kept, index)
   if is_dropped(parts, kept, index) {
     rational.one_more_time(price, drops)
@@ -290,7 +291,7 @@ proof fn priced_step(parts: [Part], kept: [Bool], level: Rational, price: Ration
     rational.terms_swap(
       earlier,
       price.times(integer(drops)),
-      priced(parts, kept, level, price, index),
+      priced(parts, kept, baseline, price, index),
     )
   }
 }
@@ -299,51 +300,53 @@ proof fn priced_totals_compare(
   parts: [Part],
   a: [Bool],
   b: [Bool],
-  level: Rational,
+  baseline: Rational,
   price: Rational,
   end: Int,
 ) {
   require 0 <= end <= parts.size, a.size == parts.size, b.size == parts.size
   require every i in 0..parts.size {
-    priced(parts, a, level, price, i).at_most(priced(parts, b, level, price, i))
+    priced(parts, a, baseline, price, i).at_most(priced(parts, b, baseline, price, i))
   }
 
-  claim total_priced(parts, a, level, price, end).at_most(total_priced(parts, b, level, price, end))
+  claim total_priced(parts, a, baseline, price, end)
+    .at_most(total_priced(parts, b, baseline, price, end))
 
   if end > 0 {
-    priced_totals_compare(parts, a, b, level, price, end - 1)
+    priced_totals_compare(parts, a, b, baseline, price, end - 1)
 
     // Each total grows by what its last part adds.
-    priced_step(parts, a, level, price, end - 1)
-    priced_step(parts, b, level, price, end - 1)
+    priced_step(parts, a, baseline, price, end - 1)
+    priced_step(parts, b, baseline, price, end - 1)
     rational.sums_keep_order(
-      total_priced(parts, a, level, price, end - 1),
-      total_priced(parts, b, level, price, end - 1),
-      priced(parts, a, level, price, end - 1),
-      priced(parts, b, level, price, end - 1),
+      total_priced(parts, a, baseline, price, end - 1),
+      total_priced(parts, b, baseline, price, end - 1),
+      priced(parts, a, baseline, price, end - 1),
+      priced(parts, b, baseline, price, end - 1),
     )
   }
 }
 
 // The least surplus of any kept part, or 0 if that's less.
-spec fn least_surplus(parts: [Part], kept: [Bool], level: Rational, end: Int) -> Rational {
+spec fn least_surplus(parts: [Part], kept: [Bool], baseline: Rational, end: Int) -> Rational {
   require 0 <= end <= parts.size, kept.size == parts.size
 
   claim result.at_most(integer(0))
   claim every i in 0..end {
-    if kept[i] { result.at_most(surplus(parts[i], level)) }
+    if kept[i] { result.at_most(surplus(parts[i], baseline)) }
   }
 
-  claim result == integer(0) or any i in 0..end { kept[i] and result == surplus(parts[i], level) }
+  claim result == integer(0)
+    or any i in 0..end { kept[i] and result == surplus(parts[i], baseline) }
 
   if end == 0 { return integer(0) }
-  earlier = least_surplus(parts, kept, level, end - 1)
-  last = surplus(parts[end - 1], level)
+  earlier = least_surplus(parts, kept, baseline, end - 1)
+  last = surplus(parts[end - 1], baseline)
   if kept[end - 1] and last.at_most(earlier) { last } else { earlier }
 }
 
 // No part that's kept scores less than one that's dropped.
-spec fn drops_the_lowest(parts: [Part], kept: [Bool]) -> Bool {
+spec fn is_split_by_score(parts: [Part], kept: [Bool]) -> Bool {
   kept.size == parts.size and every i in 0..parts.size {
     every j in 0..parts.size {
       if is_dropped(parts, kept, i) and kept[j] {
@@ -362,17 +365,17 @@ proof fn no_choice_is_better(
   kept: [Bool],
   other: [Bool],
 ) {
-  spec level = mean_of(parts, kept)
+  spec baseline = mean_of(parts, kept)
 
   require can_drop(parts, drop_lowest), uses_every_drop(parts, drop_lowest, required)
-  require drops_the_lowest(parts, required), adds_helpful(parts, required, kept)
+  require is_split_by_score(parts, required), adds_helpful(parts, required, kept)
   require every i, part in parts { not required[i] or part.must_count() }
   require is_allowed(parts, drop_lowest, other)
 
-  claim mean_of(parts, other).at_most(level)
+  claim mean_of(parts, other).at_most(baseline)
 
   size = parts.size
-  price = least_surplus(parts, required, level, size)
+  price = least_surplus(parts, required, baseline, size)
   no_drops_used(parts, required, size)
   prove if drop_lowest >= size - 1 { price == integer(0) } by {
     if required.find(true) is some(best) { last_part_is_the_best(parts, required, kept, best) }
@@ -380,33 +383,35 @@ proof fn no_choice_is_better(
 
   prove every i in 0..size {
     if is_dropped(parts, required, i) and price != integer(0) {
-      surplus(parts[i], level).at_most(price)
+      surplus(parts[i], baseline).at_most(price)
     }
   } by {
     prove every j in 0..size {
-      if required[j] { surplus(parts[i], level).at_most(surplus(parts[j], level)) }
+      if required[j] {
+        surplus(parts[i], baseline).at_most(surplus(parts[j], baseline))
+      }
     } by {
-      surplus_grows(parts[i], parts[j], level)
+      surplus_grows(parts[i], parts[j], baseline)
     }
   }
 
-  priced_totals_compare(parts, other, kept, level, price, size)
+  priced_totals_compare(parts, other, kept, baseline, price, size)
   if price != integer(0) { fewer_drops(parts, required, parts, kept, size) }
   rational.charges_cancel(
-    total_surplus(parts, other, level, size),
+    total_surplus(parts, other, baseline, size),
     drops_used(parts, other, size),
-    total_surplus(parts, kept, level, size),
+    total_surplus(parts, kept, baseline, size),
     drops_used(parts, kept, size),
     price,
   )
 
-  mean_by_surplus(parts, kept, level)
-  mean_by_surplus(parts, other, level)
+  mean_by_surplus(parts, kept, baseline)
+  mean_by_surplus(parts, other, baseline)
 }
 
 // If every other part is dropped, the one that's left is at least the mean of any of them.
 proof fn last_part_is_the_best(parts: [Part], required: [Bool], kept: [Bool], best: Int) {
-  require drops_the_lowest(parts, required), keeps_only_counted(parts, kept), kept.has(true)
+  require is_split_by_score(parts, required), keeps_only_counted(parts, kept), kept.has(true)
   require 0 <= best < parts.size, required[best]
   require drops_used(parts, required, parts.size) >= parts.size - 1
 

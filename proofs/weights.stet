@@ -14,7 +14,7 @@ proof fn weight_is_handed_down(node: Node, run: Run, rollup: Rollup, lines: Map<
   if node.kind is :category(group) {
     size = group.children.size
     total = rollup.selection.totals.weight.value()
-    drops_are_exact(node, run, rollup)
+    rollup_has_no_options(node, run, rollup)
     children_share_weight(group.children, run, rollup, lines[node.name], lines, size)
     item_weights_join(lines, [node.name], names_among(group.children, size))
     mean.weight_is_positive(parts_of(rollup), rollup.selection.is_kept, size)
@@ -94,21 +94,21 @@ proof fn item_weights_join(lines: Map<Text, Line>, first: [Text], second: [Text]
   }
 }
 
-// Unless pending items may be excused, every score has to count, so a category drops just its
-// lowest.
-proof fn drops_are_exact(node: Node, run: Run, rollup: Rollup) {
+// Unless pending items may be excused, every score has to count, so a category follows the
+// drop rule.
+proof fn rollup_has_no_options(node: Node, run: Run, rollup: Rollup) {
   require follows_rules(node, run.entries, run.outlook, rollup), not run.outlook.may_excuse
 
   claim rollup.part.score is none or not rollup.part.is_optional
   claim if node.kind is :category(group) {
-    rollup.selection.drops_just_the_lowest(parts_of(rollup), group.drop_lowest)
+    rollup.selection.follows_drop_rule(parts_of(rollup), group.drop_lowest)
   }
 
   if node.kind is :category(group) {
     prove every i in 0..group.children.size {
       rollup.children[i].part.score is none or not rollup.children[i].part.is_optional
     } by {
-      drops_are_exact(group.children[i], run, rollup.children[i])
+      rollup_has_no_options(group.children[i], run, rollup.children[i])
     }
   }
 }

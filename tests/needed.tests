@@ -64,11 +64,11 @@ test "the answer is the first that counting up finds" (
   for (name, leaf) in recipe.sample().leaves() {
     if leaf.mark is not :pending { continue }
 
-    var trial = copy card, first: Fraction? = none
+    var marked = copy card, first: Fraction? = none
     most = leaf.most_points().floor().to_int() else panic("a sample's numbers are small")
     for points in 0..=most {
-      trial.score(name, points)
-      if first is none and trial.results(others).reaches(target) { first = whole(points) }
+      marked.score(name, points)
+      if first is none and marked.results(others).reaches(target) { first = whole(points) }
     }
 
     expect card.points_needed(name, target, others) == first

@@ -40,8 +40,8 @@ proof fn whole_points_fit(scale: Scale, most: Int, points: Int) {
   rational.cross_multiply(most + 1, 1, points, 1)
 }
 
-// One trial settles every score on one side of it.
-proof fn trial_settles(
+// If the points that were tried reach the target, so do any more. If they don't, no fewer do.
+proof fn tried_points_settle_one_side(
   card: Scorecard,
   name: Str,
   tried: Integer,
@@ -71,18 +71,18 @@ proof fn trial_settles(
   }
 }
 
-proof fn zero_is_the_worst(trial: Scorecard, later: Scorecard) {
-  spec assumed = trial.results(:zero)
+proof fn zero_is_the_worst(marked: Scorecard, later: Scorecard) {
+  spec assumed = marked.results(:zero)
   spec outcome = later.results(:left_out)
 
-  require trial.results(:zero) returns _, later.results(:left_out) returns _
-  require has_same_outline(trial, later)
-  require every name, entry in trial.entries {
+  require marked.results(:zero) returns _, later.results(:left_out) returns _
+  require has_same_outline(marked, later)
+  require every name, entry in marked.entries {
     entry.mark is :pending or is_same_or_raised(entry.mark, later.entries[name].mark)
   }
 
   claim mean.value_of(assumed.score).at_most(mean.value_of(outcome.score))
   claim every name in outcome.missed_minimums { assumed.missed_minimums.has(name) }
 
-  cards_compare(trial, at_worst, later, Outlook { pending: :left_out })
+  cards_compare(marked, at_worst, later, Outlook { pending: :left_out })
 }
