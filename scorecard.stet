@@ -7,8 +7,8 @@ pub module
 part parts/outline, parts/problem, parts/marks, parts/rollup, parts/results, parts/needed
 part parts/levels, parts/plan
 part parts/rules, parts/line_rules, parts/plan_rules, parts/point_rules, parts/guarantees
-part proofs/comparison, proofs/excusal, proofs/lines, proofs/minimums, proofs/names
-part proofs/goals, proofs/levels, proofs/needed, proofs/points, proofs/weights
+part proofs/comparison, proofs/excusal, proofs/goals, proofs/levels, proofs/lines, proofs/minimums
+part proofs/names, proofs/needed, proofs/points, proofs/rollup, proofs/scales, proofs/weights
 
 import big { Integer }
 import ./fraction { Amount, Fraction, whole }

@@ -381,11 +381,6 @@ spec fn can_become(now: Scorecard, later: Scorecard) -> Bool {
   }
 }
 
-// The two cards differ at most in their marks.
-spec fn has_same_outline(a: Scorecard, b: Scorecard) -> Bool {
-  a.root == b.root and every name: Text { a.entries.get(name)?.scale == b.entries.get(name)?.scale }
-}
-
 spec fn is_same_or_raised(before: Mark, after: Mark) -> Bool {
   before == after
     or (before is :scored(low) and after is :scored(high) and low.value().at_most(high.value()))

@@ -198,6 +198,10 @@ spec fn is_above(number: Fraction?, limit: Rational?) -> Bool {
   number is some(given) and limit is some(most) and not given.value().at_most(most)
 }
 
+spec fn children_of(node: Node) -> [Node] {
+  if node.kind is :category(group) { group.children } else { [] }
+}
+
 spec fn has_unique_names(root: Node) -> Bool {
   opaque
   names_in(root).all_distinct(name => name)

@@ -50,6 +50,11 @@ spec fn follows_marking_rules(
     }
 }
 
+// The two cards differ at most in their marks.
+spec fn has_same_outline(a: Scorecard, b: Scorecard) -> Bool {
+  a.root == b.root and every name: Text { a.entries.get(name)?.scale == b.entries.get(name)?.scale }
+}
+
 spec fn points_of(entry: Entry, pending: Assumption) -> Rational? {
   match (entry.mark, pending) {
     (:scored(points), _) => points.value()

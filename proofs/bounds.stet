@@ -354,21 +354,3 @@ pub proof fn trends_bound_the_mean(
     any_choice_is_below(trends, drop_lowest, border, actual, chosen.is_kept)
   }
 }
-
-pub proof fn drop_rule_orders_scores(parts: [Part], drop_lowest: Int, selection: Selection) {
-  require selection.follows_drop_rule(parts, drop_lowest)
-
-  claim every i, low in parts {
-    every j, high in parts {
-      if low.is_counted() and not selection.is_kept[i] and selection.is_kept[j] {
-        value_of(low.score).at_most(value_of(high.score))
-      }
-    }
-  }
-}
-
-pub proof fn options_are_ruled_out(parts: [Part], drop_lowest: Int, selection: Selection) {
-  require selection.follows_drop_rule(parts, drop_lowest)
-
-  claim has_no_options(parts)
-}

@@ -2,9 +2,6 @@
 
 part of scorecard
 
-// What `roll_up` is given besides the node.
-spec data Run { entries: Entries, outlook: Outlook }
-
 // This is `Part.is_at_most`, for an item's points.
 spec fn entry_is_at_most(
   low: Entry,

@@ -159,6 +159,24 @@ proof fn one_part_is_left(parts: [Part], drop_lowest: Int, selection: Selection)
     == parts.count(part => part.must_count())
 }
 
+pub proof fn drop_rule_orders_scores(parts: [Part], drop_lowest: Int, selection: Selection) {
+  require selection.follows_drop_rule(parts, drop_lowest)
+
+  claim every i, low in parts {
+    every j, high in parts {
+      if low.is_counted() and not selection.is_kept[i] and selection.is_kept[j] {
+        value_of(low.score).at_most(value_of(high.score))
+      }
+    }
+  }
+}
+
+pub proof fn options_are_ruled_out(parts: [Part], drop_lowest: Int, selection: Selection) {
+  require selection.follows_drop_rule(parts, drop_lowest)
+
+  claim has_no_options(parts)
+}
+
 pub proof fn same_parts_give_same_drops(
   drop_lowest: Int,
   a: [Part],

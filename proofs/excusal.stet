@@ -45,10 +45,6 @@ spec fn rollups_agree(full: Node, a: Rollup, short: Node, b: Rollup) -> Bool {
     and every name: Text { is_missed(full, a, name) == is_missed(short, b, name) }
 }
 
-spec fn children_of(node: Node) -> [Node] {
-  if node.kind is :category(group) { group.children } else { [] }
-}
-
 proof fn children_pair_up(excusal: Excusal, full: Node, a: Rollup, short: Node, b: Rollup) {
   spec nodes = children_of(full)
   spec gap = gap_in(nodes, children_of(short), excusal.name)
