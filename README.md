@@ -125,7 +125,7 @@ panics, and a very deep tree does (see Size). Below, a child *counts* if it has 
 - A mark is accepted exactly when the item exists and can earn it. It's stored as given, and changes
   no other mark. A refused one changes nothing.
 
-**Results** (parts/rules.stet, parts/line_rules.stet and parts/point_rules.stet)
+**Results** (parts/rules.stet, parts/line_rules.stet and guarantees/points.stet)
 - Of its children that count, a category drops as many of the lowest as it's told to, but always keeps
   one. Of two that tie, it drops the later.
 - Nothing is rounded: an item's score is exactly its points over `out_of`, and a category's is the exact
@@ -144,7 +144,7 @@ panics, and a very deep tree does (see Size). Below, a child *counts* if it has 
   minimum, with the other pending items as `others` says. Every higher one does too. If it's none, no
   whole score does.
 
-**Plans** (parts/plan_rules.stet and parts/guarantees.stet)
+**Plans** (parts/plan_rules.stet and guarantees/plans.stet)
 - There's a plan exactly when the most on every pending item reaches the target and misses no minimum.
   So there's one whenever some scores on those items would do that.
 - Scoring at least its share on every pending item reaches the target and misses no minimum.
@@ -157,7 +157,7 @@ panics, and a very deep tree does (see Size). Below, a child *counts* if it has 
 - An item's points are its share rounded up to a whole number of points, or the most that it can earn if
   that's less. They're never below its share.
 
-**One card against another** (parts/guarantees.stet)
+**One card against another** (guarantees/)
 - Raising an item's points lowers no category's score, and misses no minimum that was met.
 - An excused item gives the same final score, missed minimums, passes, other lines, range and points
   needed as one that was never listed. But a category that drops can still be refused for that item's

@@ -6,7 +6,9 @@ pub module
 
 part parts/outline, parts/problem, parts/marks, parts/rollup, parts/results, parts/needed
 part parts/levels, parts/plan
-part parts/rules, parts/line_rules, parts/plan_rules, parts/point_rules, parts/guarantees
+part parts/rules, parts/line_rules, parts/plan_rules
+part guarantees/excusal, guarantees/minimums, guarantees/needed, guarantees/plans, guarantees/points
+part guarantees/raising, guarantees/range, guarantees/terms, guarantees/weights
 part proofs/comparison, proofs/excusal, proofs/goals, proofs/levels, proofs/lines, proofs/minimums
 part proofs/names, proofs/needed, proofs/points, proofs/rollup, proofs/scales, proofs/weights
 

@@ -1,5 +1,5 @@
 // The scoring rules, stated in rational numbers. The code claims to follow them, and
-// guarantees.stet says what comes of that.
+// guarantees/ says what comes of that.
 
 part of scorecard
 
