@@ -23,6 +23,9 @@ pub proof fn raising_never_lowers(before: Scorecard, after: Scorecard, pending: 
   a = roll_up(before.root, before.entries, outlook)
   b = roll_up(after.root, after.entries, outlook)
   runs_compare(before.root, lower, a, higher, b)
+
+  // The prover can find these three steps, but by so long a search that a caller's release could
+  // give up. They compare each node's two scores, and then tie those to its two lines.
   prove every name: Text {
     is_not_lowered(part_named(before.root, a, name)?.score, part_named(before.root, b, name)?.score)
   }

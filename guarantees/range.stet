@@ -21,6 +21,9 @@ pub proof fn outcome_is_in_range(now: Scorecard, later: Scorecard) {
   best = roll_up(now.root, now.entries, at_best)
   cards_compare(now, at_worst, later, Outlook { pending: :left_out })
   cards_compare(later, Outlook { pending: :left_out }, now, at_best)
+
+  // The prover can find these three steps, but by so long a search that a caller's release could
+  // give up. They show that there's a range, and then tie each list of minimums to the outcome's.
   prove if outcome.score is not none {
     worst.part.score is not none and best.part.score is not none
   }

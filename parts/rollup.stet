@@ -21,6 +21,8 @@ fn roll_up(node: Node, entries: Entries, outlook: Outlook) -> Rollup {
       item_rollup(node, entry, outlook)
     }
     :category(group) => {
+      // A `map` would read better, but the proof through it takes so long a search that a caller's
+      // release could give up. test/release.sh checks for that.
       var children = List<Rollup>()
       children.reserve(group.children.size)
       for index, child in group.children {

@@ -12,6 +12,15 @@ pub proof fn terms_swap(x: Rational, y: Rational, z: Rational) {
   plus_associates(x, z, y)
 }
 
+pub proof fn minus_undoes_plus(x: Rational, y: Rational) {
+  claim x.minus(y).plus(y) == x and y.plus(x).minus(y) == x
+
+  terms_swap(x, integer(-1).times(y), y)
+  plus_associates(x, y, integer(-1).times(y))
+  identities(y)
+  identities(x)
+}
+
 pub proof fn zero_is_absorbing(x: Rational) {
   claim integer(0).times(x) == integer(0) and integer(0).over(x) == integer(0)
 
@@ -27,12 +36,6 @@ pub proof fn sums_keep_order(a: Rational, b: Rational, c: Rational, d: Rational)
 
   plus_keeps_order(a, b, c)
   plus_keeps_order(c, d, b)
-}
-
-pub proof fn sum_is_not_negative(x: Rational, y: Rational) {
-  require integer(0).at_most(x), integer(0).at_most(y)
-
-  claim integer(0).at_most(x.plus(y))
 }
 
 pub proof fn adding_never_lowers(x: Rational, extra: Rational) {
@@ -80,13 +83,7 @@ pub proof fn term_splits_at_level(
     == surplus.plus(weight.times(x.minus(level))).plus(total.plus(weight).times(level))
 
   above = weight.times(x.minus(level))
-  prove x.minus(level).plus(level) == x by {
-    terms_swap(x, integer(-1).times(level), level)
-    plus_associates(x, level, integer(-1).times(level))
-    identities(level)
-    identities(x)
-  }
-
+  minus_undoes_plus(x, level)
   times_distributes(weight, x.minus(level), level)
   weights_add(total, weight, level)
   plus_associates(surplus.plus(total.times(level)), above, weight.times(level))

@@ -144,6 +144,7 @@ proof fn drops_leave_the_kept(parts: [Part], kept: [Bool], end: Int) {
   if end > 0 { drops_leave_the_kept(parts, kept, end - 1) }
 }
 
+// This is a lemma of its own to keep `trends_bound_the_mean` short enough for a caller's release.
 proof fn one_part_is_left(parts: [Part], drop_lowest: Int, selection: Selection) {
   spec kept = selection.is_kept
 

@@ -107,6 +107,7 @@ spec fn are_parts_at(children: [Child], level: Rational, parts: [Part], slopes: 
   }
 }
 
+// This is a lemma of its own to keep `mean_piece`'s proof short enough for a caller's release.
 proof fn lowest_kept_is_the_border(
   children: [Child],
   drop_lowest: Int,

@@ -2,15 +2,6 @@
 
 part of rational
 
-pub proof fn minus_undoes_plus(x: Rational, y: Rational) {
-  claim x.minus(y).plus(y) == x and y.plus(x).minus(y) == x
-
-  terms_swap(x, integer(-1).times(y), y)
-  plus_associates(x, y, integer(-1).times(y))
-  identities(y)
-  identities(x)
-}
-
 pub proof fn minus_keeps_order(x: Rational, y: Rational) {
   claim x.minus(y).at_most(integer(0)) == x.at_most(y)
   claim integer(0).at_most(x.minus(y)) == y.at_most(x)
