@@ -1,6 +1,8 @@
-type Divisor = i16 where it != 0
+import ./tests/helpers { hair }
 
-test "arithmetic follows the school rules" (a: i16, b: Divisor, c: i16, d: Divisor) {
+type NonZero = i16 where it != 0
+
+test "arithmetic follows the school rules" (a: i16, b: NonZero, c: i16, d: NonZero) {
   left = ratio(a, b)
   right = ratio(c, d)
   expect left.add(right) == ratio(Int(a) * d + Int(c) * b, Int(b) * d)
@@ -12,7 +14,7 @@ test "arithmetic follows the school rules" (a: i16, b: Divisor, c: i16, d: Divis
   if c != 0 { expect left.div(right).mul(right) == left }
 }
 
-test "a fraction is in lowest terms, with its sign on top" (a: i16, b: Divisor) {
+test "a fraction is in lowest terms, with its sign on top" (a: i16, b: NonZero) {
   common = Int(a).gcd(b) * Int(b).sign()
   expect ratio(a, b).numerator.to_int() == a / common
   expect ratio(a, b).denominator.to_int() == b / common
@@ -26,7 +28,7 @@ test "numbers beyond an Int stay exact" {
 
 test "a common factor beyond an Int cancels, so `==` still compares values" (
   a: Int,
-  b: Divisor,
+  b: NonZero,
   seed: Int,
 ) {
   huge = whole(Int.max_value())
@@ -83,13 +85,12 @@ test "display rounds as it's told to" {
 
 test "display rounds once, and a half goes up" {
   half = ratio(8985, 10_000)
-  hair = ratio(1, Int.max_value()).mul(ratio(1, Int.max_value()))
-  expect half.to_percent() == "89.9%" and half.sub(hair).to_percent() == "89.8%"
-  expect half.to_fixed(3) == "0.899" and half.sub(hair).to_fixed(3) == "0.898"
-  expect percent(90).sub(hair).to_percent(0, :floor) == "89%"
+  expect half.to_percent() == "89.9%" and half.sub(hair()).to_percent() == "89.8%"
+  expect half.to_fixed(3) == "0.899" and half.sub(hair()).to_fixed(3) == "0.898"
+  expect percent(90).sub(hair()).to_percent(0, :floor) == "89%"
 }
 
-test "what's printed reads back" (a: Int, b: Divisor) {
+test "what's printed reads back" (a: Int, b: NonZero) {
   expect Fraction.parse("{ratio(a, b)}") == ratio(a, b)
 }
 

@@ -1,4 +1,5 @@
 import ./fraction { percent, ratio }
+import ./tests/helpers { hair }
 
 fn rising() -> Piece { Piece { trend: Trend.level_itself(), span: Span.all() } }
 
@@ -43,14 +44,14 @@ test "a piece ends where another child would be dropped" {
   expect mean_piece(children, 1, percent(70))?.span.from == percent(60)
 }
 
-type Small = Int where 0 <= it <= 4
-type Twelfths = Int where 0 <= it <= 24
+type UpToFour = Int where 0 <= it <= 4
+type TwelfthsUpToTwo = Int where 0 <= it <= 24
 
 test "a piece gives the capped mean at every level that it covers" (
-  drawn: List<(Small, Small)>,
-  drop_lowest: Small,
-  cap: Twelfths,
-  around: Twelfths,
+  drawn: List<(UpToFour, UpToFour)>,
+  drop_lowest: UpToFour,
+  cap: TwelfthsUpToTwo,
+  around: TwelfthsUpToTwo,
 ) {
   trends = drawn.first_items(6).map(((base, slope)) => {
     Trend { level: whole(0), score: ratio(base, 4), slope: ratio(slope, 4) }
@@ -80,6 +81,5 @@ test "an inner level is strictly inside its span" (start: u16, width: u16, scale
 }
 
 test "an inner level is short, however long the span's ends are" {
-  hair = ratio(1, Int.max_value()).mul(ratio(1, Int.max_value()))
-  expect Span { from: hair, to: whole(1).sub(hair) }.inner_level() == ratio(1, 2)
+  expect Span { from: hair(), to: whole(1).sub(hair()) }.inner_level() == ratio(1, 2)
 }

@@ -1,9 +1,6 @@
 import scorecard { Goal, Plan, Scorecard, category, item }
-import scorecard/fraction { Amount, Fraction, percent, ratio, whole }
-
-fn goal(share: Fraction, points: any Amount, lifted_by: Text? = none) -> Goal {
-  Goal { share, points: points.to_fraction(), lifted_by }
-}
+import scorecard/fraction { Fraction, percent, ratio, whole }
+import ./helpers { goal }
 
 // Unlike `==` on a Plan, this minds the order of the items.
 fn expect_plan(plan: Plan?, level: Fraction, score: Fraction, goals: [(Text, Goal)]) {
@@ -209,19 +206,20 @@ test "an item that's already at its most isn't lifted" {
 }
 
 test "a level is exact on a stretch that's far too short to guess" {
-  hair = Fraction.parse("0.{"0".repeat(300)}1") else panic("it's a decimal")
+  stretch = Fraction.parse("0.{"0".repeat(300)}1") else panic("it's a decimal")
   var card = Scorecard(category("Course", [
-    item("Essay", out_of: 1, bonus: hair),
-    item("Talk", out_of: 1, bonus: hair.mul(whole(3))),
-    item("Sales", out_of: 1, bonus: whole(1).div(hair)),
+    item("Essay", out_of: 1, bonus: stretch),
+    item("Talk", out_of: 1, bonus: stretch.mul(whole(3))),
+    item("Sales", out_of: 1, bonus: whole(1).div(stretch)),
   ]))
 
-  level = whole(1).add(hair.mul(whole(2)))
-  target = whole(1).add(hair.mul(ratio(5, 3)))
+  level = whole(1).add(stretch.mul(whole(2)))
+  target = whole(1).add(stretch.mul(ratio(5, 3)))
   expect card.plan(target)?.level == level
 
   card.excuse("Talk")
-  expect card.plan(ratio(1, 4).div(hair))?.level == ratio(1, 2).div(hair).sub(whole(1).add(hair))
+  expect card.plan(ratio(1, 4).div(stretch))?.level
+    == ratio(1, 2).div(stretch).sub(whole(1).add(stretch))
 }
 
 test "a minimum on what has no score asks for nothing, and one on what's dropped still lifts" {

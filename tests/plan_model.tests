@@ -2,6 +2,7 @@
 
 import scorecard { Goal, Plan, Scorecard }
 import scorecard/fraction { Fraction, ratio, whole }
+import ./helpers { hair }
 import ./samples { Leaf, Recipe, Sample, Twelfths, midterm_recipe }
 
 // A level that's asked of an item or a category. The plan's has no minimum.
@@ -52,12 +53,11 @@ fn is_enough(sample: Sample, target: Fraction, level: Fraction, levels: Levels) 
   card.results(:left_out).reaches(target)
 }
 
-// A sample's numbers are small, so a wrong level would be out by far more than this hair.
+// A sample's numbers are small, so a wrong level would be out by far more than a hair.
 fn expect_lowest(sample: Sample, target: Fraction, level: Fraction, levels: Levels) {
-  hair = ratio(1, Int.max_value()).mul(ratio(1, Int.max_value()))
   expect level.sign() >= 0 and is_enough(sample, target, level, levels)
   if level.sign() > 0 {
-    expect not is_enough(sample, target, level.sub(hair), levels)
+    expect not is_enough(sample, target, level.sub(hair()), levels)
   }
 }
 

@@ -1,7 +1,8 @@
 // Categories that count by points.
 
-import scorecard { Goal, Node, Problem, Results, Scorecard, category, item }
+import scorecard { Node, Problem, Results, Scorecard, category, item }
 import scorecard/fraction { Fraction, percent, ratio, whole }
+import ./helpers { goal }
 
 fn item_weights(results: Results) -> List<Fraction> {
   results.lines.values().filter(line => line.is_item).map(line => line.effective_weight)
@@ -69,10 +70,6 @@ test "the range and the points needed follow the points" {
   expect card.range()?.worst == percent(59) and card.range()?.best == percent(79)
   expect card.points_needed("C", percent(76)) == whole(43)
   expect card.points_needed("C", percent(80)) is none
-}
-
-fn goal(share: Fraction, points: Int, lifted_by: Text? = none) -> Goal {
-  Goal { share, points: whole(points), lifted_by }
 }
 
 test "a plan follows the points" {
