@@ -195,7 +195,7 @@ rely on a check that no item is listed twice.
   and a program that makes every call. It also checks that none of their proofs only just passes.
 - That the demo says "out of reach" only when no scores reach the target.
 - That 100,000 items or 10,000 levels work in a native build, which test/large.stet runs, and that large
-  cards with long fractions take seconds, which test/speed.stet and test/plan_speed.stet check.
+  cards with long fractions take seconds, which test/results_range_needed_speed.stet and test/plan_speed.stet check.
 - That `range` takes at most three times as long as the results at `:zero` and at `:maximum` together,
   which test/range_speed.stet checks on wide cards. The times, memory and JavaScript depths below were
   measured by hand.

@@ -3,6 +3,7 @@
 import scorecard { Scorecard, category, item }
 import tasks
 import scorecard/fraction { percent, ratio, whole }
+import ./cards { inverse_card }
 
 fn check_wide_card() {
   count = 100_000
@@ -30,11 +31,7 @@ fn check_card_of_mixed_scales() {
 
 // Each weight has a different denominator, and half the items are pending.
 fn check_range_of_mixed_weights() {
-  count = 20_000
-  items = List.filled_by(count, i => item("{i}", out_of: 100, weight: ratio(1, 1_000_000 + i)))
-  var card = Scorecard(category("All", items))
-  for i in 0..count by 2 { card.score("{i}", 50 + i % 41) }
-
+  card = inverse_card(20_000, by_points: false)
   range = tasks.isolated(tasks.Limits { cpu: :total(30s) }, f: () => card.range())
   if range?.worst.to_percent(9) != "34.996779477%" or range?.best.to_percent(9) != "84.996754723%" {
     panic("the range of the card with mixed weights is wrong")

@@ -1,83 +1,53 @@
 // A plan for 10,000 items, half of them pending, takes seconds. Every category has a cap and a
 // minimum, and bonus points and minimums on the items give each score thousands of bends.
 
-import random
-import scorecard { Node, Scorecard, category, item }
+import scorecard { Scorecard }
 import tasks
-import scorecard/fraction { Fraction, percent, ratio, whole }
+import scorecard/fraction { Fraction, percent }
+import ./cards { Between, Design, Flat, Items, Nested, Tree, drawn_card }
 
 // That's about ten times what the slowest plan should take.
 const limits = tasks.Limits { cpu: :total(30s) }
 
-type Shape = weighted | dropping | by_points | grouped | nested
-
-// Draws items, and keeps the marks that they're to be given.
-type Drawing { rng: random.Rng, most_out_of: Int, name_count: Int = 0, marks: Map<Text, Int> }
-
-fn Drawing.new_name(edit self) -> Text {
-  @name_count += 1
-  "Node {@name_count}"
-}
-
-fn Drawing.new_item(edit self, weight: Int) -> Node {
-  name = @new_name()
-  out_of = @rng.between(10, @most_out_of)
-  var minimum: Fraction? = none
-  if @rng.below(2) == 0 {
-    @marks[name] = @rng.between(out_of / 2, out_of)
-  } else if @rng.below(3) == 0 {
-    minimum = ratio(@rng.between(1, 9000), 10_000)
-  }
-
-  item(name, out_of, whole(weight), whole(@rng.below(out_of / 5)), minimum)
-}
-
-fn Drawing.new_items(edit self, count: Size, most_weight: Int) -> List<Node> {
-  List.filled_by(count, _ => @new_item(@rng.between(1, most_weight)))
-}
-
-fn Drawing.new_category(edit self, take children: List<Node>, weight: Int, drops: Int) -> Node {
-  cap = percent(@rng.between(85, 110))
-  category(@new_name(), children, whole(weight), drops, cap, percent(@rng.between(40, 65)))
-}
-
-// Each category holds ten children, and drops two.
-fn Drawing.new_tree(edit self) -> Node {
-  var nodes = @new_items(10_000, most_weight: 1)
-  while nodes.size > 1 {
-    nodes = nodes.chunks(10).map(ten => @new_category(ten, weight: 1, drops: 2))
-  }
-
-  nodes[0]
-}
-
-fn Drawing.outline(edit self, shape: Shape) -> Node {
-  match shape {
-    :weighted => @new_category(@new_items(10_000, most_weight: 100), weight: 1, drops: 0)
-    :dropping => @new_category(@new_items(10_000, most_weight: 1), weight: 1, drops: 3000)
-    :by_points => {
-      items = @new_items(10_000, most_weight: 100)
-      category(@new_name(), items, cap: percent(105), minimum: percent(60), by_points: true)
-    }
-    :grouped => @new_tree()
-    :nested => {
-      var inner = List<Node>()
-      for _ in 0..1000 {
-        inner = [@new_category(inner + @new_items(10, most_weight: 100), weight: 2000, drops: 0)]
-      }
-
-      inner[0]
-    }
-  }
-}
-
-fn drawn_card(shape: Shape) -> Scorecard {
+fn designs() -> List<Design> {
   // Wide cards hold amounts in cents. A nested card's numbers grow at each level anyway.
-  most_out_of = if shape is :nested { 100 } else { 10_000_000 }
-  var drawing = Drawing { rng: random.new(1), most_out_of, marks: Map() }
-  var card = Scorecard(drawing.outline(shape))
-  for name, points in drawing.marks { card.score(name, points) }
-  card
+  items = Items {
+    out_of: Between { least: 10, most: 10_000_000 },
+    pending_percent: 50,
+    marks: :half_to_full,
+    weights: :up_to_100,
+    bonus_percent: 20,
+    has_minimums: true,
+  }
+
+  even = Items { ..items, weights: :fixed(1) }
+  base = Design {
+    name: "weighted",
+    item_count: 10_000,
+    items,
+    shape: :flat(Flat {}),
+    caps: Between { least: 85, most: 110 },
+    minimums: Between { least: 40, most: 65 },
+  }
+
+  [
+    base,
+    Design { ..base, name: "dropping", items: even, shape: :flat(Flat { drops: 3000 }) },
+    Design {
+      ..base,
+      name: "by points",
+      shape: :flat(Flat { by_points: true }),
+      caps: Between { least: 105, most: 105 },
+      minimums: Between { least: 60, most: 60 },
+    },
+    Design { ..base, name: "tree", items: even, shape: :tree(Tree { width: 10, drops: 2 }) },
+    Design {
+      ..base,
+      name: "nested",
+      items: Items { ..items, out_of: Between { least: 10, most: 100 } },
+      shape: :nested(Nested { items_per_level: 10, weights: :fixed(2000) }),
+    },
+  ]
 }
 
 fn check_plan(card: Scorecard, target: Fraction) {
@@ -91,12 +61,12 @@ fn check_plan(card: Scorecard, target: Fraction) {
 
 fn main() {
   var failures = 0
-  for shape in Shape.all {
-    card = drawn_card(shape)
+  for design in designs() {
+    card = drawn_card(design)
     most = card.results(pending: :maximum).score else panic("the card has no score")
     for target in [percent(80), most] {
       check_plan(card, target) catch e {
-        Log.line("the {shape} card, for {target.to_percent()}: {e}")
+        Log.line("the {design.name} card, for {target.to_percent()}: {e}")
         failures += 1
       }
     }
