@@ -21,9 +21,6 @@
 
 ## Other rules
 - Children are dropped by score and not by points. A child that's dropped can be a category.
-- A category that counts by points can't drop among items of mixed sizes, since that would break rule 1.
-  With one drop, 36 of 90, 5 of 10 and 10 of 10 make 75%. Raise the 36 to 54, and the 5 is dropped in its
-  place, which makes 64%.
 - If there are several reasons to refuse a description, the first of these is given:
   - For an item, they're `out_of_not_positive`, `negative_bonus`, `negative_weight`, `negative_minimum`
     and `minimum_above_full_marks`.
@@ -35,8 +32,6 @@
   siblings.
 - A cap changes no effective weight. The weights follow the drops, so they depend on how pending items
   are treated.
-- A pending item may turn out excused. With a cap or bonus points that can beat full marks, and then
-  the range's best score assumes the excusal.
 - The range's best score and its lost minimums are worked out separately. If a pending item or
   category can only escape its minimum by being excused, the two may need different outcomes.
 - A plan rounds up each item's points by themselves, so with several items pending, fewer points on one

@@ -11,8 +11,11 @@ trap 'rm -rf "$work"' EXIT
 # A user's machine has none of the proofs that this one has cached.
 export STET_CACHE="$work/cache"
 
-readme_example() {
-  awk -v wanted="$1" '/^```/ { inside = /stet/ && ++seen == wanted; next } inside' "$package/README.md"
+# Prints a block of README.md, given its language and its number among the blocks in that language.
+readme_block() {
+  awk -v language="$1" -v wanted="$2" \
+    '/^```/ { inside = substr($0, 4) == language && ++seen == wanted; next } inside' \
+    "$package/README.md"
 }
 
 # Takes a new project's name, its whole program, and what that should print.
@@ -34,14 +37,9 @@ check_release() {
   fi
 }
 
-check_release first_example "$(readme_example 1)" '80% needs 78.75% on the rest
-Quiz 3: 8 points
-Exam: 63 points
-So far 85.0%
-34.0% to 94.0%
-80% needs 62 points'
-
-check_release second_example "$(readme_example 2)" '83.0%'
+for example in 1 2 3; do
+  check_release "example_$example" "$(readme_block stet $example)" "$(readme_block text $example)"
+done
 
 check_release every_call "$(sed 's|^import |import local/|' "$package/test/every_call.stet")" \
   'The exam is pending
