@@ -150,10 +150,12 @@ fn keep_helpful(parts: [Part], take is_kept: List<Bool>, others: [Candidate]) ->
   var totals = add_up_kept(parts, is_kept)
   var count = 0, limit = others.size
   while count < limit {
-    // The first `count` help and are in the totals, and the one at `limit` doesn't help.
+    // The first `count` help, and the one at `limit` doesn't help.
     invariant 0 <= count <= limit <= others.size
     invariant count == 0 or helps(parts, required, others, count - 1)
     invariant not helps(parts, required, others, limit)
+
+    // The totals include those that help.
     invariant totals.are_of(parts, with_first(required, others, count))
     decreases limit - count
 
@@ -207,7 +209,6 @@ fn add_up_kept(parts: [Part], is_kept: [Bool]) -> Totals {
 
   var positions = List<Size>()
   for index, is_flagged in is_kept {
-    invariant are_counted_at(parts, positions)
     invariant weight_at(parts, positions) == total_weight(parts, is_kept, index)
     invariant score_at(parts, positions) == total_score(parts, is_kept, index)
 

@@ -87,6 +87,10 @@ pub proof fn term_splits_at_level(
   times_distributes(weight, x.minus(level), level)
   weights_add(total, weight, level)
   plus_associates(surplus.plus(total.times(level)), above, weight.times(level))
+
+  // The prover can find this swap, but by so long a search that a caller's release could give up.
+  terms_swap(surplus, total.times(level), above)
+
   plus_associates(surplus.plus(above), total.times(level), weight.times(level))
 }
 

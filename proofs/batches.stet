@@ -210,8 +210,10 @@ proof fn cut_is_settled(parts: [Part], kept: [Bool], others: [Candidate], count:
     mean_moves_toward(parts, with_first(kept, others, count - 1), others[count - 1].index)
   }
 
-  // The others are in order, so the mean lies between those that are kept and the rest.
+  // The others are in order, so those that are kept are at least the mean.
   prove every rank in 0..count { mean_of(parts, more).at_most(others[rank].score.value()) }
+
+  // The rest are at most the mean.
   prove every rank in count..others.size {
     more.has(true) and others[rank].score.value().at_most(mean_of(parts, more))
   }

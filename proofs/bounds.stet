@@ -284,11 +284,14 @@ proof fn any_choice_is_below(
       // A drop's price is what any part would add at the border, since their weights are equal.
       prove drop_lowest == 0 or price == weight.times(border.minus(baseline))
       prove trends.surplus(baseline, i) == weight.times(trends.bound(i).minus(baseline))
+
+      // With no drops, both keep this part.
       prove drop_lowest > 0 or (kept[i] and trends.kept[i])
       rational.distance_keeps_order(weight, value_of(actual[i].score), trends.bound(i), baseline)
+
+      // Where the two drop different parts, the border lies between the score and the trend.
       rational.distance_keeps_order(weight, value_of(actual[i].score), border, baseline)
       rational.distance_keeps_order(weight, border, trends.bound(i), baseline)
-      unfold surplus(actual[i], baseline)
     }
   }
 

@@ -171,6 +171,7 @@ proof fn categories_compare(group: Category, low: Rollup, high: Rollup) {
   claim (low.part.score is none) == every child in low.children { not child.part.is_counted() }
   claim (high.part.score is none) == every child in high.children { not child.part.is_counted() }
 
+  // This keeps the search short.
   unfold follows_category_rules(group, high)
   mean.better_parts_give_better_mean(
     group.drop_lowest,
